@@ -1,0 +1,1 @@
+// Wears a railway's vertical alignment train by train.
