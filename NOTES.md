@@ -1,9 +1,9 @@
 # Notes
 
 ## Open questions about the spec
-- **Is the lift limit for one visit, or for all visits together?** It's taken to be for one visit, and each visit gives its own. It limits how far the rail rises, so the stone under a hanging sleeper rises by the void as well.
+- **Is the lift limit for one visit, or for all visits together?** It's taken to be for one visit, and each visit gives its own. It limits how far the rail rises, so the stone under a hanging sleeper rises by its gap as well.
 - **Do trains obey the restrictions that a forecast finds?** They don't. They run at the speeds that the planner gave, which wears the track faster, so a repair's life errs on the short side.
-- **What makes a stretch need a restriction?** The spec leaves that to "the user's table". A row here names a dip, a hump or a void, how large it has to be, and a speed.
+- **What makes a stretch need a restriction?** The spec leaves that to "the user's table". A row here names a dip, a hump or a gap under the sleeper, how large it has to be, and a speed.
 - **Which law does the stone follow?** The spec gives none. README.md has the one that's used. Its default constants are plausible, but haven't been fitted to any real line.
 
 ## Rules that must always hold

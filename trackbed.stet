@@ -1,1 +1,3 @@
 // Wears a railway's vertical alignment train by train.
+
+import ./limits

@@ -1,0 +1,52 @@
+import ./samples { level_track, sleepers_at }
+
+const dip_limits: [Limit; 2] = [
+  Limit { defect: :dip(2), size: 5_000, speed: 80 },
+  Limit { defect: :dip(2), size: 10_000, speed: 30 },
+]
+
+fn restriction(start: Size, end: Size, speed: Speed) -> Restriction {
+  Restriction { stretch: Stretch { start, end }, speed }
+}
+
+test "a deeper dip gets the lower speed, whatever the order of the rows" {
+  track = sleepers_at([0, 0, 0, -9_000, -12_000, -12_000, -9_000, 0, 0, 0])
+  deep = sleepers_at([0, 0, 0, -9_000, -12_000, -9_000, 0, 0, 0])
+  for rows in [copy dip_limits[..], dip_limits.reversed()] {
+    expect find_restrictions(track, rows) == [restriction(4, 6, 80)]
+    expect find_restrictions(deep, rows) == [restriction(4, 5, 30)]
+  }
+}
+
+test "a defect of exactly the row's size counts, and half a micrometer less doesn't" {
+  expect required_speed(sleepers_at([0, 0, -5_000, 0, 0]), dip_limits, 2) == 80
+  expect required_speed(sleepers_at([-1, 0, -5_000, 0, 0]), dip_limits, 2) is none
+}
+
+test "a steady gradient needs no restriction, even at its ends" {
+  slope = sleepers_at(List.filled_by(20, at => 500_000_000 + at * 15_000))
+  rows = dip_limits[..] + [Limit { defect: :hump(8), size: 1, speed: 10 }]
+  expect find_restrictions(slope, rows).is_empty()
+}
+
+test "humps and gaps have rows of their own, and touching restrictions keep their speeds" {
+  var track = sleepers_at([0, 0, 0, 4_000, 0, 0, 0])
+  for at in 2..7 { track[at].gap = 2_000 }
+  rows = [
+    Limit { defect: :gap, size: 2_000, speed: 60 },
+    Limit { defect: :hump(1), size: 4_000, speed: 0 },
+  ]
+
+  expect find_restrictions(track, rows)
+    == [restriction(2, 3, 60), restriction(3, 4, 0), restriction(4, 7, 60)]
+}
+
+test "a chord that would pass the track's end is shortened" {
+  rows = [Limit { defect: :dip(1_000), size: 5_000, speed: 40 }]
+  expect find_restrictions(sleepers_at([0, -5_000, 0, 0, 0]), rows) == [restriction(1, 2, 40)]
+}
+
+test "an empty track or an empty table has no restrictions" {
+  expect find_restrictions([], dip_limits).is_empty()
+  expect find_restrictions(level_track(5), []).is_empty()
+}

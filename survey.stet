@@ -1,0 +1,45 @@
+// What the planner knows of the track. Heights and depths are whole micrometers.
+
+export const max_height = 10_000_000_000  // Ten kilometers, so any datum on Earth will do.
+export const max_depth = 1_000_000        // One meter.
+
+// A level above the planner's datum, in micrometers.
+pub type Height = Int where -max_height <= it <= max_height
+
+// A gap, a lift or a defect's size, in micrometers.
+pub type Depth = Int where 0 <= it <= max_depth
+
+// The force on one rail's seat that presses it down a millimeter, in newtons. Ordinary track has
+// about 60,000.
+pub type Stiffness = Int where 1_000 <= it <= 10_000_000
+
+// One sleeper, as it was surveyed or as it is now.
+pub data Sleeper {
+  // The rail's level when no train is on it.
+  height: Height,
+  stiffness: Stiffness,
+  // A sleeper on a fixed bridge has no stone. It never settles, and can't be lifted.
+  is_on_bridge: Bool = false,
+  // The gap between a hanging sleeper and the stone, or 0 if none is known.
+  gap: Depth = 0,
+  // How much quick settlement is left in stone that was lately repacked, or 0 if it's firm.
+  looseness: Depth = 0,
+}
+
+// The level that the sleeper would have if it lay on the stone.
+pub fn Sleeper.stone_level(self) -> Int { @height - @gap }
+
+// The sleepers from `start` up to, but not including, `end`. The track's first is number 0.
+pub data Stretch { start: Size, end: Size }
+
+pub fn Stretch.has(self, at: Int) -> Bool { @start <= at < @end }
+
+// Returns twice the depth of a sleeper below the straight line between those that are `reach`
+// before and after it. That's a whole number, which the depth may not be. A hump is negative. Near
+// an end of the track, the line is shortened to fit.
+pub fn twice_dip(sleepers: [Sleeper], at: Size, reach: Size) -> Int {
+  require at < sleepers.size
+
+  span = min(reach, min(at, sleepers.size - 1 - at))
+  sleepers[at - span].height + sleepers[at + span].height - 2 * sleepers[at].height
+}
