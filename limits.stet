@@ -17,8 +17,50 @@ pub data Limit { defect: Defect, size: Depth, speed: Speed }
 
 pub data Restriction { stretch: Stretch, speed: Speed }
 
+// What a row means, written apart from the code that measures. A sleeper's dip is how far it lies
+// below the middle of the chord, and both sides are doubled to keep them whole.
+spec fn is_breached(limit: Limit, sleepers: [Sleeper], at: Int) -> Bool {
+  require 0 <= at < sleepers.size
+
+  room = min(at, sleepers.size - 1 - at)
+  here = sleepers[at].height
+  match limit.defect {
+    :dip(reach) => {
+      span = min(reach, room)
+      2 * (here + limit.size) <= sleepers[at - span].height + sleepers[at + span].height
+    }
+    :hump(reach) => {
+      span = min(reach, room)
+      2 * (here - limit.size) >= sleepers[at - span].height + sleepers[at + span].height
+    }
+    :gap => limit.size <= sleepers[at].gap
+  }
+}
+
+// Whether `speed` is the lowest that the table requires at a sleeper, or none if it requires none.
+spec fn is_required(speed: Speed?, sleepers: [Sleeper], limits: [Limit], at: Int) -> Bool {
+  require 0 <= at < sleepers.size
+
+  if speed is some(lowest) {
+    (any limit in limits { is_breached(limit, sleepers, at) and limit.speed == lowest })
+      and every limit in limits {
+        if is_breached(limit, sleepers, at) { lowest <= limit.speed }
+      }
+  } else {
+    every limit in limits { not is_breached(limit, sleepers, at) }
+  }
+}
+
+// Whether the restrictions are in order and share no sleeper, and each has some, all before `end`.
+spec fn are_apart(found: [Restriction], end: Int) -> Bool {
+  (every one in found { one.stretch.start < one.stretch.end <= end }) and every i in 0..found.size {
+    every j in 0..i { found[j].stretch.end <= found[i].stretch.start }
+  }
+}
+
 fn Limit.applies(self, sleepers: [Sleeper], at: Size) -> Bool {
   require at < sleepers.size
+  claim result == is_breached(self, sleepers, at)
 
   match @defect {
     :dip(reach) => twice_dip(sleepers, at, reach) >= 2 * @size
@@ -30,9 +72,12 @@ fn Limit.applies(self, sleepers: [Sleeper], at: Size) -> Bool {
 // Returns the lowest speed of the rows that apply at a sleeper, or none if no row does.
 pub fn required_speed(sleepers: [Sleeper], limits: [Limit], at: Size) -> Speed? {
   require at < sleepers.size
+  claim is_required(result, sleepers, limits, at)
 
   var lowest: Speed? = none
-  for limit in limits {
+  for row, limit in limits {
+    invariant is_required(lowest, sleepers, limits[..row], at)
+
     if limit.applies(sleepers, at) { lowest = min(lowest else limit.speed, limit.speed) }
   }
 
@@ -42,15 +87,54 @@ pub fn required_speed(sleepers: [Sleeper], limits: [Limit], at: Size) -> Speed? 
 // Returns the restrictions that a profile needs, in order along the track. Each is as long as it
 // can be, so two that touch have different speeds.
 export fn find_restrictions(sleepers: [Sleeper], limits: [Limit]) -> List<Restriction> {
+  // Each sleeper is in at most one restriction, at the lowest speed that the table requires there.
+  claim are_apart(result, sleepers.size)
+  claim every one in result {
+    every at in one.stretch.start..one.stretch.end { is_required(one.speed, sleepers, limits, at) }
+  }
+
+  // No train is let over a defect faster than any row allows.
+  claim every at in 0..sleepers.size {
+    every limit in limits {
+      if is_breached(limit, sleepers, at) {
+        any one in result { one.stretch.has(at) and one.speed <= limit.speed }
+      }
+    }
+  }
+
   join_runs(List.filled_by(sleepers.size, at => required_speed(sleepers, limits, at)))
+}
+
+// Whether the restrictions say just what `speeds` does, for the sleepers before `end`.
+spec fn are_runs(found: [Restriction], speeds: [Speed?], end: Int) -> Bool {
+  require 0 <= end <= speeds.size
+
+  are_apart(found, end)
+    and (every one in found {
+      every at in one.stretch.start..one.stretch.end { speeds[at] == one.speed }
+    })
+    and every at in 0..end {
+      if speeds[at] is not none {
+        any one in found { one.stretch.has(at) }
+      }
+    }
 }
 
 // Makes one restriction of each run of sleepers that need the same speed.
 fn join_runs(speeds: [Speed?]) -> List<Restriction> {
+  claim are_runs(result, speeds, speeds.size)
+
   var found = List<Restriction>(), start = 0
   while start < speeds.size {
+    invariant 0 <= start <= speeds.size and are_runs(found, speeds, start)
+
     var end = start + 1
-    while end < speeds.size and speeds[end] == speeds[start] { end += 1 }
+    while end < speeds.size and speeds[end] == speeds[start] {
+      invariant start < end <= speeds.size
+      invariant every at in start..end { speeds[at] == speeds[start] }
+
+      end += 1
+    }
 
     if speeds[start] is some(speed) {
       found.push(Restriction { stretch: Stretch { start, end }, speed })
