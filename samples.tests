@@ -1,8 +1,13 @@
 // Track and traffic that several modules' tests use.
 
-import ./survey { Height, Sleeper }
+import math { pi }
+import ./survey { Depth, Height, Sleeper }
+import ./wheels { Train }
 
 pub const ordinary_ground = 60_000
+
+pub const express = Train { axles: 40, axle_load: 17_000, unsprung_mass: 1_800, speed: 200 }
+pub const freight = Train { axles: 120, axle_load: 22_500, unsprung_mass: 2_000, speed: 90 }
 
 pub fn sleepers_at(heights: [Height]) -> List<Sleeper> {
   heights.map(height => Sleeper { height, stiffness: ordinary_ground })
@@ -10,4 +15,13 @@ pub fn sleepers_at(heights: [Height]) -> List<Sleeper> {
 
 pub fn level_track(size: Size) -> List<Sleeper> {
   List.filled(size, Sleeper { height: 0, stiffness: ordinary_ground })
+}
+
+// Level track with a smooth dip, twelve sleepers long, around its middle sleeper.
+pub fn dipped_track(size: Size, depth: Depth) -> List<Sleeper> {
+  List.filled_by(size, at => {
+    angle = pi * F64(min((at - size / 2).abs(), 6)) / 6.0
+    below = (F64(depth) * (1.0 + angle.cos()) / 2.0).round().to_int() else panic("it's finite")
+    Sleeper { height: -below, stiffness: ordinary_ground }
+  })
 }

@@ -1,0 +1,50 @@
+import ./samples { dipped_track, express, level_track, sleepers_at }
+
+fn forces(train: Train, sleepers: [Sleeper]) -> List<F64> {
+  wheel_forces(Design {}, train, sleepers, padded_seats(sleepers))
+}
+
+const standing_force = 83_385.0  // Half of the express's 17 tonnes.
+
+test "a steady gradient is pressed evenly, right to its ends" {
+  slope = sleepers_at(List.filled_by(each(1, 2, 40), at => 900_000_000 + at * 15_000))
+  expect forces(express, slope).all(force => (force - standing_force).abs() < 0.01)
+
+  // The middle one of three sleepers carries 45.6% of the wheel, at 60 newtons a micrometer.
+  expect peak_squeezes(Design {}, express, slope).all(squeeze => (squeeze - 633.4).abs() < 0.1)
+}
+
+test "a wheel hits a dip harder, by its mass times the square of its speed" {
+  // 108 km/h is 50 sleepers a second, so a turn of 2 mm is 5 m/s², on 900 kg.
+  kink = sleepers_at([0, 0, 0, -1_000, 0, 0, 0])
+  (speed, extra) = each((0, 0.0), (108, 4_500.0), (216, 18_000.0))
+  found = forces(Train { ..express, speed }, kink)
+  expect (found[3] - standing_force - extra).abs() < 0.01
+  expect (found[2] - standing_force + extra / 2.0).abs() < 0.01
+}
+
+test "a gap that a survey of heights can't see is a dip to a wheel, and loads its neighbors" {
+  var track = level_track(41)
+  track[20].gap = 5_000
+  expect forces(express, track)[20] > standing_force + 1_000.0
+
+  squeezes = peak_squeezes(Design {}, express, track)
+  expect squeezes[20] == 0.0
+  expect squeezes[19] > 1.2 * squeezes[0] and squeezes[21] > 1.2 * squeezes[0]
+}
+
+test "a wheel that's thrown off a hump doesn't pull the ground up" {
+  hump = sleepers_at([0, 0, 0, 30_000, 0, 0, 0])
+  expect forces(express, hump)[3] < 0.0
+  expect peak_squeezes(Design {}, express, hump).all(squeeze => squeeze >= 0.0)
+}
+
+test "a cliff in the survey is more than a rail can take" {
+  cliff = sleepers_at([0, 0, 0, 5_000_000, 5_000_000])
+  expect peak_squeezes(Design {}, express, cliff) fails GaveWay { sleeper: 2 }
+}
+
+test "the bottom of a dip is pressed hardest" {
+  squeezes = peak_squeezes(Design {}, express, dipped_track(41, 5_000))
+  expect squeezes.find_max_by(squeeze => squeeze) == 20
+}
