@@ -29,6 +29,22 @@ pub data Sleeper {
 // The level that the sleeper would have if it lay on the stone.
 pub fn Sleeper.stone_level(self) -> Int { @height - @gap }
 
+// Whether traffic could have made `before` into `after`: neither the rail nor the stone has come
+// up, and nothing on a bridge has changed.
+pub spec fn has_only_sunk(before: Sleeper, after: Sleeper) -> Bool {
+  after.height <= before.height
+    and after.height - after.gap <= before.height - before.gap
+    and after.is_on_bridge == before.is_on_bridge
+    and if before.is_on_bridge { after == before }
+}
+
+pub spec fn have_only_sunk(before: [Sleeper], after: [Sleeper]) -> Bool {
+  after.size == before.size and every at in 0..before.size { has_only_sunk(before[at], after[at]) }
+}
+
+// The track has left the range that can be simulated, at this sleeper.
+pub data GaveWay { sleeper: Size }
+
 // The sleepers from `start` up to, but not including, `end`. The track's first is number 0.
 pub data Stretch { start: Size, end: Size }
 

@@ -4,7 +4,7 @@
 import ./beam { Beam, Seat, reach, width }
 import ./design { Design, gravity }
 import ./limits { Speed }
-import ./survey { Sleeper }
+import ./survey { GaveWay, Sleeper }
 
 // In kilograms, for a whole axle.
 pub type AxleMass = Int where 20 <= it <= 100_000
@@ -18,9 +18,6 @@ pub data Train {
   unsprung_mass: AxleMass,
   speed: Speed,
 }
-
-// The track has left the range that can be simulated, at this sleeper.
-pub data GaveWay { sleeper: Size }
 
 // No rail would survive a blow of a thousand tonnes.
 const breaking_force = 1e7

@@ -1,0 +1,91 @@
+// Settles the stone, and lets the rail follow it as far as its own weight takes it.
+
+import ./design { Design, Stone }
+import ./survey { GaveWay, Height, Sleeper, have_only_sunk, max_depth, max_height }
+
+// How many micrometers one axle settles a sleeper's stone, if it presses the ground down by
+// `squeeze` micrometers. This is Guérin's power law, with a term for loose stone.
+pub fn settlement_per_axle(stone: Stone, sleeper: Sleeper, squeeze: F64) -> F64 {
+  if sleeper.is_on_bridge { return 0.0 }
+
+  boost = 1.0 + stone.loose_boost * F64(sleeper.looseness) / 1_000.0
+  1e-6 * stone.rate * boost * (squeeze / 1_000.0).pow(stone.exponent)
+}
+
+// Lowers the stone under each sleeper by the whole micrometers that it's owed, and leaves the
+// fractions in `owed` for next time.
+pub fn sink_stone(edit sleepers: [Sleeper], edit owed: [F64]) {
+  require owed.size == sleepers.size
+  claim have_only_sunk(old sleepers, sleepers)
+  claim if fails { sleepers == old sleepers }
+
+  var drops = List<Size>()
+  for at, sleeper in sleepers {
+    room = min(max_depth - sleeper.gap, sleeper.stone_level() + max_height)
+    drop = owed[at].floor().to_int() else fail GaveWay { sleeper: at }
+    if drop > room { fail GaveWay { sleeper: at } }
+    drops.push(drop)
+  }
+
+  for at, drop in drops {
+    invariant have_only_sunk(old sleepers, sleepers)
+
+    edit sleeper = sleepers[at]
+    if sleeper.is_on_bridge { continue }
+    sleeper.gap += drop
+    sleeper.looseness = max(sleeper.looseness - drop, 0)
+    owed[at] -= F64(drop)
+  }
+}
+
+// Lowers each hanging sleeper until it lies on the stone, or the rail is bent enough to hold it up.
+// So the rail spans a short hollow, and follows a long one. `unbent` is the rail's own shape.
+pub fn sag_rail(design: Design, unbent: [Height], edit sleepers: [Sleeper]) {
+  require unbent.size == sleepers.size
+  claim have_only_sunk(old sleepers, sleepers)
+
+  weight = (F64(design.weight) / design.bending()).ceil().to_int() else panic("both have ranges")
+  var sags = List.filled_by(sleepers.size, at => unbent[at] - sleepers[at].height)
+
+  // Each sleeper in turn is lowered to where its neighbors would hold it, and then those near any
+  // that moved are looked at again.
+  var unsettled = List.filled_by(sleepers.size, at => at), disturbed = List<Int>()
+  while not unsettled.is_empty() {
+    invariant have_only_sunk(old sleepers, sleepers)
+
+    var listed_to = 0
+    for at in unsettled {
+      invariant have_only_sunk(old sleepers, sleepers)
+
+      room = sleepers[at].gap
+      if room == 0 or sleepers[at].is_on_bridge { continue }
+      drop = min(free_drop(sags, at, weight) else room, room)
+      if drop <= 0 { continue }
+
+      sleepers[at].height -= drop
+      sleepers[at].gap -= drop
+      sags[at] += drop
+      for near in max(at - 2, listed_to)..min(at + 3, sleepers.size) { disturbed.push(near) }
+      listed_to = at + 3
+    }
+
+    swap(edit unsettled, edit disturbed)
+    disturbed.clear()
+  }
+}
+
+// Returns how much further a sleeper must sag for the rail to hold it, or none if the rail is too
+// short to bend. Forces are in units of the rail's `bending`. It's rounded up, or a stiff rail
+// would be left floating over stone that has settled evenly.
+fn free_drop(sags: [Int], at: Size, weight: Int) -> Int? {
+  require at < sags.size
+
+  var held = 0, stiffness = 0
+  for bend in max(at - 1, 1)..min(at + 2, sags.size - 1) {
+    lever = if bend == at { -2 } else { 1 }
+    held += lever * (sags[bend - 1] - 2 * sags[bend] + sags[bend + 1])
+    stiffness += lever * lever
+  }
+
+  if stiffness == 0 { none } else { (weight - held).ceil_div(stiffness) }
+}

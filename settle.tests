@@ -1,0 +1,70 @@
+import ./samples { dipped_track, level_track }
+
+fn settled(survey: [Sleeper], take owed: List<F64>, design: Design = Design {}) -> List<Sleeper> {
+  var sleepers = copy survey
+  sink_stone(edit sleepers, edit owed)
+  sag_rail(design, survey.map(sleeper => sleeper.height), edit sleepers)
+  sleepers
+}
+
+// Settles the stone under the sleepers within `reach` of number 50.
+fn over_hollow(reach: Size, depth: F64) -> List<Sleeper> {
+  owed = List.filled_by(101, at => if (at - 50).abs() <= reach { depth } else { 0.0 })
+  settled(level_track(101), owed)
+}
+
+test "settlement goes as a power of the squeeze, and is faster in loose stone" {
+  firm = level_track(1)[0]
+  (sleeper, squeeze, expected) = each(
+    (firm, 1_000.0, 0.003),
+    (firm, 4_000.0, 0.096),
+    (firm, 0.0, 0.0),
+    (Sleeper { ..firm, looseness: 2_000 }, 1_000.0, 0.123),
+    (Sleeper { ..firm, is_on_bridge: true }, 1_000.0, 0.0),
+  )
+
+  expect (settlement_per_axle(Stone {}, sleeper, squeeze) - expected).abs() < 1e-12
+}
+
+test "settling uses up looseness, and keeps what's less than a micrometer for later" {
+  var sleepers = level_track(2), owed: List<F64> = [30.25, 0.5]
+  for edit sleeper in sleepers { sleeper.looseness = 20 }
+  sink_stone(edit sleepers, edit owed)
+  expect sleepers.map(sleeper => (sleeper.gap, sleeper.looseness)) == [(30, 0), (0, 20)]
+  expect owed == [0.25, 0.5]
+}
+
+test "any rail follows even settlement, and keeps its shape" {
+  survey = dipped_track(each(0, 1, 2, 3, 30), 4_000)
+  design = each(Design {}, Design { spacing: 200, rigidity: 40_000, weight: 1 })
+  expect settled(survey, List.filled(survey.size, 700.0), design)
+    == survey.map(sleeper => Sleeper { ..sleeper, height: sleeper.height - 700 })
+}
+
+test "the rail spans a short hollow, sagging as a beam with built-in ends does" {
+  // The textbook's wL⁴/384EI, for a span of 11 sleepers, is 2.32 mm.
+  middle = over_hollow(4, 10_000.0)[50]
+  expect -2_550 < middle.height < -2_300
+  expect middle.stone_level() == -10_000
+  expect over_hollow(0, 10_000.0)[50].gap > 9_980
+}
+
+test "the rail lies in a long hollow, and hangs only at its edges" {
+  sleepers = over_hollow(30, 3_000.0)
+  expect sleepers[30..71].all(sleeper => sleeper.height == -3_000 and sleeper.gap == 0)
+  expect sleepers[20].gap > 2_000 and sleepers[80].gap > 2_000
+}
+
+test "stone that would leave the range gives way, and nothing moves" {
+  (height, drop) = each((0, 1_000_001.0), (0, F64.infinity()), (5 - max_height, 6.0))
+  var sleepers = level_track(2), owed: List<F64> = [3.0, drop]
+  sleepers[1].height = height
+  expect sink_stone(edit sleepers, edit owed) fails GaveWay { sleeper: 1 }
+  expect sleepers[0].gap == 0
+}
+
+test "a bridge stays where it is, even if the survey found a gap on it" {
+  var survey = level_track(9)
+  survey[4] = Sleeper { ..survey[4], is_on_bridge: true, gap: 300 }
+  expect settled(survey, List.filled(9, 700.0))[4] == survey[4]
+}

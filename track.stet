@@ -1,0 +1,50 @@
+// A length of track, as trains and repairs change it.
+
+import ./design { Design }
+import ./settle { sag_rail, settlement_per_axle, sink_stone }
+import ./survey { GaveWay, Height, Sleeper, have_only_sunk }
+import ./wheels { Train, peak_squeezes }
+
+pub type Track {
+  design: Design,
+  pub readonly sleepers: List<Sleeper>,
+  // The rail is taken to have the shape that the survey found, so a kink in it never heals.
+  unbent: List<Height>,
+  // Settlement that's too small to show yet, in micrometers.
+  owed: List<F64>,
+}
+
+export fn Track.new(design: Design, survey: [Sleeper]) -> Track {
+  claim result.sleepers == survey
+
+  Track {
+    design,
+    sleepers: survey,
+    unbent: survey.map(sleeper => sleeper.height),
+    owed: List.filled(survey.size, 0.0),
+  }
+}
+
+// Returns every sleeper as it is now.
+export fn Track.profile(self) -> List<Sleeper> {
+  claim result == @sleepers
+
+  @sleepers
+}
+
+// Runs a train over the whole track, `times` times.
+export fn Track.run(edit self, train: Train, times: Size) fails GaveWay {
+  // Passing trains never undo settlement, and never move a bridge.
+  claim have_only_sunk(old @sleepers, @sleepers)
+
+  for _ in 0..times {
+    invariant have_only_sunk(old @sleepers, @sleepers)
+
+    for at, squeeze in peak_squeezes(@design, train, @sleepers) {
+      @owed[at] += F64(train.axles) * settlement_per_axle(@design.stone, @sleepers[at], squeeze)
+    }
+
+    sink_stone(edit @sleepers, edit @owed)
+    sag_rail(@design, @unbent, edit @sleepers)
+  }
+}
