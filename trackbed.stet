@@ -2,3 +2,8 @@
 
 import ./limits
 import ./track
+import ./wheels { Train }
+
+// Does nothing, once its arguments have passed the test of their ranges. A call that's stopped
+// loses the track that it edits, so C++ tries the arguments for `Track.run` here first.
+export fn check_run(_train: Train, _times: Size) {}

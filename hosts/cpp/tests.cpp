@@ -1,0 +1,89 @@
+// Tests the built library, as a C++ caller sees it.
+#include <cmath>
+#include <cstdio>
+#include <cstdlib>
+#include <optional>
+
+#include "trackbed.hpp"
+
+using namespace trackbed;
+
+#define EXPECT(...) expect((__VA_ARGS__), #__VA_ARGS__, __LINE__)
+
+static void expect(bool holds, const char *text, int line) {
+  if (holds) return;
+  std::fprintf(stderr, "tests.cpp:%d: failed: %s\n", line, text);
+  std::exit(1);
+}
+
+template <class Error, class Call> static std::optional<Error> thrown(Call call) {
+  try {
+    call();
+  } catch (const Error &error) {
+    return error;
+  }
+  return std::nullopt;
+}
+
+static const Train express = {40, 17'000, 1'800, 200};
+
+static std::vector<Sleeper> level_track(size_t size) {
+  return std::vector(size, on_stone(0, 60'000));
+}
+
+static void trains_settle_stone_but_not_a_bridge() {
+  auto survey = level_track(60);
+  survey[0] = on_bridge(0, 60'000);
+  Track track(survey);
+  track.run(express, 1'000);
+  EXPECT(track.profile()[0].height == 0);
+  EXPECT(track.profile()[50].height == -38);
+}
+
+static void each_kind_of_limit_is_found() {
+  auto survey = level_track(12);
+  survey[2].height = -6'000;
+  survey[6].height = 6'000;
+  survey[10].gap = 3'000;
+  auto found = find_restrictions(
+      survey, {dip_limit(1, 5'000, 80), hump_limit(1, 5'000, 60), gap_limit(3'000, 40)});
+  EXPECT(found.size() == 3);
+  EXPECT(found[0].stretch.start == 2 && found[0].stretch.end == 3 && found[0].speed == 80);
+  EXPECT(found[1].stretch.start == 6 && found[1].speed == 60);
+  EXPECT(found[2].stretch.start == 10 && found[2].speed == 40);
+}
+
+static void empty_vectors_are_fine() {
+  Track track(level_track(0));
+  track.run(express);
+  EXPECT(find_restrictions(track.profile(), {}).empty());
+}
+
+static void a_number_out_of_range_throws_and_keeps_the_track() {
+  EXPECT(thrown<Stopped>([] { Track({on_stone(0, 0)}); }).has_value());
+  EXPECT(thrown<Stopped>([] { find_restrictions({}, {dip_limit(0, 1, 1)}); }).has_value());
+  Design design = ordinary_design();
+  design.stone.rate = NAN;
+  EXPECT(thrown<Stopped>([&] { Track(level_track(5), design); }).has_value());
+
+  Track track(level_track(5));
+  EXPECT(thrown<Stopped>([&] { track.run({40, 17'000, 1'800, -1}); }).has_value());
+  EXPECT(thrown<Stopped>([&] { track.run(express, -1); }).has_value());
+  EXPECT(track.profile().size() == 5);
+}
+
+static void a_cliff_gives_way() {
+  auto survey = level_track(5);
+  survey[3].height = survey[4].height = 5'000'000;
+  Track track(survey);
+  EXPECT(thrown<GaveWay>([&] { track.run(express); }).value().sleeper == 2);
+  EXPECT(track.profile()[2].height == 0);
+}
+
+int main() {
+  trains_settle_stone_but_not_a_bridge();
+  each_kind_of_limit_is_found();
+  empty_vectors_are_fine();
+  a_number_out_of_range_throws_and_keeps_the_track();
+  a_cliff_gives_way();
+}

@@ -1,0 +1,136 @@
+// The library for C++17, with vectors, destructors and exceptions. The generated trackbed.h says
+// what each field means, and gives its range.
+#pragma once
+
+#include <memory>
+#include <stdexcept>
+#include <string>
+#include <vector>
+
+// Without this, gcc warns of any class that holds one of the library's types. The library's two C
+// files have to be compiled with it too.
+#ifndef STET_HIDES_NOTHING
+#define STET_HIDES_NOTHING
+#endif
+#include "trackbed.h"
+
+namespace trackbed {
+
+using Design = trackbed_Design;
+using Limit = trackbed_Limit;
+using Restriction = trackbed_Restriction;
+using Sleeper = trackbed_Sleeper;
+using Stretch = trackbed_Stretch;
+using Train = trackbed_Train;
+
+// A number was outside its range, which changes nothing, or the library ran out of memory.
+struct Stopped : std::runtime_error {
+  using std::runtime_error::runtime_error;
+};
+
+// The track has left the range that can be simulated.
+struct GaveWay : std::runtime_error {
+  int64_t sleeper;
+  explicit GaveWay(int64_t at)
+      : std::runtime_error("the track gave way at sleeper " + std::to_string(at)), sleeper(at) {}
+};
+
+namespace detail {
+
+inline void check(trackbed_TryStatus status) {
+  if (status != trackbed_RETURNED) throw Stopped(trackbed_stopped());
+}
+
+// Frees a value that the library made, at the end of the scope.
+template <class Value> auto dropping(Value &value, void (*drop)(Value *)) {
+  return std::unique_ptr<Value, void (*)(Value *)>(&value, drop);
+}
+
+template <class List> auto to_vector(const List &list) {
+  return std::vector(list.data, list.data + list.size);
+}
+
+}  // namespace detail
+
+inline Design ordinary_design() { return trackbed_ordinary_design(); }
+
+inline Sleeper on_stone(int64_t height, int64_t stiffness) {
+  return {height, stiffness, false, 0, 0};
+}
+
+inline Sleeper on_bridge(int64_t height, int64_t stiffness) {
+  return {height, stiffness, true, 0, 0};
+}
+
+inline Limit dip_limit(int64_t reach, int64_t size, int64_t speed) {
+  Limit limit{{trackbed_Defect_dip, {}}, size, speed};
+  limit.defect.dip = reach;
+  return limit;
+}
+
+inline Limit hump_limit(int64_t reach, int64_t size, int64_t speed) {
+  Limit limit{{trackbed_Defect_hump, {}}, size, speed};
+  limit.defect.hump = reach;
+  return limit;
+}
+
+inline Limit gap_limit(int64_t size, int64_t speed) {
+  return {{trackbed_Defect_gap, {}}, size, speed};
+}
+
+inline std::vector<Restriction> find_restrictions(const std::vector<Sleeper> &profile,
+                                                  const std::vector<Limit> &limits) {
+  trackbed_RestrictionList found;
+  detail::check(trackbed_try_find_restrictions(nullptr, {profile.data(), profile.size()},
+                                               {limits.data(), limits.size()}, &found));
+  auto owner = detail::dropping(found, trackbed_drop_RestrictionList);
+  return detail::to_vector(found);
+}
+
+// As with a vector, several threads may call the const methods, while none calls another.
+class Track {
+ public:
+  explicit Track(const std::vector<Sleeper> &survey, const Design &design = ordinary_design()) {
+    auto made = std::make_unique<trackbed_Track>();
+    detail::check(
+        trackbed_try_Track_new(nullptr, &design, {survey.data(), survey.size()}, made.get()));
+    handle_.reset(made.release());
+  }
+
+  std::vector<Sleeper> profile() const {
+    trackbed_SleeperList sleepers;
+    detail::check(trackbed_try_Track_profile(nullptr, handle(), &sleepers));
+    auto owner = detail::dropping(sleepers, trackbed_drop_SleeperList);
+    return detail::to_vector(sleepers);
+  }
+
+  void run(const Train &train, int64_t times = 1) {
+    detail::check(trackbed_try_check_run(nullptr, &train, times));
+    trackbed_NothingOrGaveWay result;
+    check_edit(trackbed_try_Track_run(nullptr, handle(), &train, times, &result));
+    if (result.kind == trackbed_NothingOrGaveWay_failed) throw GaveWay(result.failed.sleeper);
+  }
+
+ private:
+  struct Drop {
+    void operator()(trackbed_Track *track) const {
+      trackbed_drop_Track(track);
+      delete track;
+    }
+  };
+
+  trackbed_Track *handle() const {
+    if (!handle_) throw std::logic_error("this track was moved, or lost when a change stopped");
+    return handle_.get();
+  }
+
+  // A track that was stopped partway through a change can't be used, or even dropped.
+  void check_edit(trackbed_TryStatus status) {
+    if (status != trackbed_RETURNED) delete handle_.release();
+    detail::check(status);
+  }
+
+  std::unique_ptr<trackbed_Track, Drop> handle_;
+};
+
+}  // namespace trackbed

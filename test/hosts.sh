@@ -1,0 +1,16 @@
+#!/bin/sh
+set -eu
+# Builds the library, and runs its callers in C++. It starts in the package's folder.
+
+stet build --lib c trackbed.stet -o dist/c
+(cd dist/c && cc -O2 -DSTET_HIDES_NOTHING -c trackbed_*.c && ar rs libtrackbed.a trackbed_*.o)
+
+compile() {
+  name=$1
+  shift
+  c++ -std=c++17 -O2 -Wall -Wextra -Werror "$@" -Idist/c "hosts/cpp/$name.cpp" \
+    dist/c/libtrackbed.a -pthread -o "dist/$name"
+}
+
+compile tests
+dist/tests
