@@ -1,5 +1,7 @@
 // How the track is built, and how its stone behaves. Each range goes well past any real railway's.
 
+import ./survey { Depth }
+
 // In millimeters.
 pub type Spacing = Int where 200 <= it <= 1_000
 
@@ -9,6 +11,7 @@ pub type Rigidity = Int where 100 <= it <= 40_000
 // In newtons.
 pub type Weight = Int where 1 <= it <= 100_000
 
+pub type Percent = Int where 0 <= it <= 100
 pub type Factor = F64 where 0.0 <= it <= 1_000_000.0
 pub type Exponent = F64 where 1.0 <= it <= 10.0
 
@@ -20,6 +23,10 @@ pub data Stone {
   exponent: Exponent = 2.5,
   // Each millimeter of looseness adds this many times firm stone's rate.
   loose_boost: Factor = 20.0,
+  // The looseness that repacking leaves, even where nothing is lifted.
+  disturbance: Depth = 1_000,
+  // The share of the stone's rise in a repair that's added to that.
+  memory: Percent = 30,
 }
 
 // The defaults are for 60 kg rail on concrete sleepers.

@@ -1,7 +1,8 @@
 // Track and traffic that several modules' tests use.
 
 import math { pi }
-import ./survey { Depth, Height, Sleeper }
+import ./survey { Depth, Height, Sleeper, Stretch }
+import ./tamper { Repair }
 import ./wheels { Train }
 
 pub const ordinary_ground = 60_000
@@ -24,4 +25,8 @@ pub fn dipped_track(size: Size, depth: Depth) -> List<Sleeper> {
     below = (F64(depth) * (1.0 + angle.cos()) / 2.0).round().to_int() else panic("it's finite")
     Sleeper { height: -below, stiffness: ordinary_ground }
   })
+}
+
+pub fn repair_of(start: Size, end: Size, lift_limit: Depth = 50_000) -> Repair {
+  Repair { stretch: Stretch { start, end }, lift_limit, chord: 40 }
 }

@@ -9,6 +9,9 @@ pub type Height = Int where -max_height <= it <= max_height
 // A gap, a lift or a defect's size, in micrometers.
 pub type Depth = Int where 0 <= it <= max_depth
 
+// In micrometers. A repair may leave as much as its disturbance, its lift and a gap together.
+pub type Looseness = Int where 0 <= it <= 3 * max_depth
+
 // The force on one rail's seat that presses it down a millimeter, in newtons. Ordinary track has
 // about 60,000.
 pub type Stiffness = Int where 1_000 <= it <= 10_000_000
@@ -23,7 +26,7 @@ pub data Sleeper {
   // The gap between a hanging sleeper and the stone, or 0 if none is known.
   gap: Depth = 0,
   // How much quick settlement is left in stone that was lately repacked, or 0 if it's firm.
-  looseness: Depth = 0,
+  looseness: Looseness = 0,
 }
 
 // The level that the sleeper would have if it lay on the stone.

@@ -3,6 +3,7 @@
 import ./design { Design }
 import ./settle { sag_rail, settlement_per_axle, sink_stone }
 import ./survey { GaveWay, Height, Sleeper, have_only_sunk }
+import ./tamper { OffTrack, Repair, are_repaired, tamp }
 import ./wheels { Train, peak_squeezes }
 
 pub type Track {
@@ -47,4 +48,23 @@ export fn Track.run(edit self, train: Train, times: Size) fails GaveWay {
     sink_stone(edit @sleepers, edit @owed)
     sag_rail(@design, @unbent, edit @sleepers)
   }
+}
+
+// Lifts a stretch out of its dips, and repacks its stone.
+export fn Track.repair(edit self, repair: Repair) fails OffTrack {
+  claim succeeds == (repair.stretch.start <= repair.stretch.end <= @sleepers.size)
+  claim if succeeds {
+    are_repaired(old @sleepers, @sleepers, repair)
+  } else {
+    identical(self, old self)
+  }
+
+  // However it ends, the machine hasn't dug out any stone, or torn the rail from a bridge.
+  claim every at in 0..@sleepers.size {
+    @sleepers[at].stone_level() >= (old @sleepers)[at].stone_level()
+      and if @sleepers[at].is_on_bridge { @sleepers[at].height == (old @sleepers)[at].height }
+  }
+
+  repair.check_fits(@sleepers.size)
+  tamp(@design.stone, repair, edit @sleepers)
 }

@@ -1,4 +1,4 @@
-import ./samples { dipped_track, express, freight, level_track }
+import ./samples { dipped_track, express, freight, level_track, repair_of }
 import ./survey { twice_dip }
 
 fn worn(survey: [Sleeper], train: Train, times: Size) -> List<Sleeper> {
@@ -44,4 +44,22 @@ test "an empty track, no trains or no axles change nothing" {
   survey = dipped_track(21, 3_000)
   expect worn(survey, express, 0) == survey
   expect worn(survey, Train { ..express, axles: 0 }, 5) == survey
+}
+
+test "a repaired dip comes back where it was, quickly at first" {
+  // The chord reaches past the dip's shoulders, where the kinked rail holds sleepers up.
+  var track = Track(Design {}, dipped_track(41, 10_000))
+  track.repair(repair_of(0, 41))
+  expect twice_dip(track.sleepers, 20, 15) == 0
+
+  track.run(express, 10_000)
+  early = twice_dip(track.sleepers, 20, 15) / 2
+  track.run(express, 10_000)
+  expect 1_000 < early < twice_dip(track.sleepers, 20, 15) / 2 < early * 3 / 2
+}
+
+test "a repair that's off the track, or backward, is refused" {
+  var track = Track(Design {}, level_track(10))
+  repair = each(repair_of(5, 11), repair_of(6, 5), repair_of(11, 11))
+  expect track.repair(repair) fails OffTrack { .. }
 }

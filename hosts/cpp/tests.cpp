@@ -80,10 +80,21 @@ static void a_cliff_gives_way() {
   EXPECT(track.profile()[2].height == 0);
 }
 
+static void a_repair_lifts_to_its_limit_and_a_bad_one_throws() {
+  auto survey = level_track(5);
+  survey[2].height = -9'000;
+  Track track(survey);
+  EXPECT(thrown<OffTrack>([&] { track.repair({{0, 6}, 5'000, 4}); }).value().stretch.end == 6);
+  EXPECT(thrown<Stopped>([&] { track.repair({{0, 5}, -1, 4}); }).has_value());
+  track.repair({{0, 5}, 5'000, 4});
+  EXPECT(track.profile()[2].height == -4'000);
+}
+
 int main() {
   trains_settle_stone_but_not_a_bridge();
   each_kind_of_limit_is_found();
   empty_vectors_are_fine();
   a_number_out_of_range_throws_and_keeps_the_track();
   a_cliff_gives_way();
+  a_repair_lifts_to_its_limit_and_a_bad_one_throws();
 }

@@ -18,6 +18,7 @@ namespace trackbed {
 
 using Design = trackbed_Design;
 using Limit = trackbed_Limit;
+using Repair = trackbed_Repair;
 using Restriction = trackbed_Restriction;
 using Sleeper = trackbed_Sleeper;
 using Stretch = trackbed_Stretch;
@@ -33,6 +34,15 @@ struct GaveWay : std::runtime_error {
   int64_t sleeper;
   explicit GaveWay(int64_t at)
       : std::runtime_error("the track gave way at sleeper " + std::to_string(at)), sleeper(at) {}
+};
+
+// A repair's stretch runs backward, or past the end of the track. Nothing was changed.
+struct OffTrack : std::runtime_error {
+  Stretch stretch;
+  explicit OffTrack(Stretch asked)
+      : std::runtime_error("the track has no stretch from sleeper " + std::to_string(asked.start) +
+                           " up to " + std::to_string(asked.end)),
+        stretch(asked) {}
 };
 
 namespace detail {
@@ -109,6 +119,13 @@ class Track {
     trackbed_NothingOrGaveWay result;
     check_edit(trackbed_try_Track_run(nullptr, handle(), &train, times, &result));
     if (result.kind == trackbed_NothingOrGaveWay_failed) throw GaveWay(result.failed.sleeper);
+  }
+
+  void repair(const Repair &repair) {
+    detail::check(trackbed_try_check_repair(nullptr, &repair));
+    trackbed_NothingOrOffTrack result;
+    check_edit(trackbed_try_Track_repair(nullptr, handle(), &repair, &result));
+    if (result.kind == trackbed_NothingOrOffTrack_failed) throw OffTrack(result.failed.stretch);
   }
 
  private:
