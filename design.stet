@@ -38,6 +38,9 @@ pub data Design {
   // The weight of half a sleeper, and of one rail from there to the next.
   weight: Weight = 1_800,
   stone: Stone = Stone {},
+  // Settlement is put into the profile once some sleeper may have gathered this many micrometers.
+  // A smaller step is slower and more exact, and with 0 every train is worked out afresh.
+  step: Depth = 25,
 }
 
 pub const gravity = 9.81

@@ -1,10 +1,11 @@
 // A length of track, as trains and repairs change it.
 
 import ./design { Design }
-import ./settle { sag_rail, settlement_per_axle, sink_stone }
+import ./settle { sag_rail, sink_stone }
 import ./survey { GaveWay, Height, Sleeper, have_only_sunk }
 import ./tamper { OffTrack, Repair, are_repaired, tamp }
-import ./wheels { Train, peak_squeezes }
+import ./wear { Wear }
+import ./wheels { Train }
 
 pub type Track {
   design: Design,
@@ -13,6 +14,9 @@ pub type Track {
   unbent: List<Height>,
   // Settlement that's too small to show yet, in micrometers.
   owed: List<F64>,
+  wear: Wear,
+  // The most that any sleeper can have settled since the profile last did.
+  gathered: F64 = 0.0,
 }
 
 export fn Track.new(design: Design, survey: [Sleeper]) -> Track {
@@ -23,6 +27,7 @@ export fn Track.new(design: Design, survey: [Sleeper]) -> Track {
     sleepers: survey,
     unbent: survey.map(sleeper => sleeper.height),
     owed: List.filled(survey.size, 0.0),
+    wear: Wear(survey),
   }
 }
 
@@ -41,13 +46,20 @@ export fn Track.run(edit self, train: Train, times: Size) fails GaveWay {
   for _ in 0..times {
     invariant have_only_sunk(old @sleepers, @sleepers)
 
-    for at, squeeze in peak_squeezes(@design, train, @sleepers) {
-      @owed[at] += F64(train.axles) * settlement_per_axle(@design.stone, @sleepers[at], squeeze)
-    }
-
-    sink_stone(edit @sleepers, edit @owed)
-    sag_rail(@design, @unbent, edit @sleepers)
+    @gathered += @wear.count(@design, train)
+    if @gathered >= F64(@design.step) or @wear.is_full() { @settle() }
   }
+}
+
+// Puts the settlement that has gathered into the profile.
+fn Track.settle(edit self) {
+  claim have_only_sunk(old @sleepers, @sleepers)
+
+  @wear.collect(edit @owed)
+  sink_stone(edit @sleepers, edit @owed)
+  sag_rail(@design, @unbent, edit @sleepers)
+  @wear.notice(@sleepers, @design.step)
+  @gathered = 0.0
 }
 
 // Lifts a stretch out of its dips, and repacks its stone.
@@ -66,5 +78,7 @@ export fn Track.repair(edit self, repair: Repair) fails OffTrack {
   }
 
   repair.check_fits(@sleepers.size)
+  @wear.collect(edit @owed)  // The trains so far ran on the track as it was.
   tamp(@design.stone, repair, edit @sleepers)
+  @wear.notice(@sleepers, @design.step)
 }

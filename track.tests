@@ -1,5 +1,8 @@
+import random
 import ./samples { dipped_track, express, freight, level_track, repair_of }
+import ./settle { settlement_per_axle }
 import ./survey { twice_dip }
+import ./wheels { peak_squeezes }
 
 fn worn(survey: [Sleeper], train: Train, times: Size) -> List<Sleeper> {
   var track = Track(Design {}, survey)
@@ -9,7 +12,9 @@ fn worn(survey: [Sleeper], train: Train, times: Size) -> List<Sleeper> {
 
 test "level track settles evenly, at the stone's rate" {
   // 40,000 axles that each press the ground 0.6334 mm make 120 × 0.6334^2.5 = 38.3 micrometers.
-  expect worn(level_track(20), express, 1_000).all(one => one.height == -38 and one.gap == 0)
+  var track = Track(Design { step: 0 }, level_track(20))
+  track.run(express, 1_000)
+  expect track.sleepers.all(one => one.height == -38 and one.gap == 0)
 }
 
 test "a dip deepens itself under fast trains, but not under crawling ones" {
@@ -27,7 +32,9 @@ test "soft ground makes a dip in level track" {
 test "sleepers come to hang beside a bridge, which doesn't move" {
   var survey = level_track(30)
   for at in 0..6 { survey[at].is_on_bridge = true }
-  after = worn(survey, freight, 5_000)
+  var track = Track(Design { step: 0 }, survey)
+  track.run(freight, 5_000)
+  after = track.profile()
   expect after[..6] == survey[..6]
 
   // 600,000 axles that each press the ground 0.838 mm make 1,800 × 0.838^2.5 = 1,158 micrometers.
@@ -62,4 +69,87 @@ test "a repair that's off the track, or backward, is refused" {
   var track = Track(Design {}, level_track(10))
   repair = each(repair_of(5, 11), repair_of(6, 5), repair_of(11, 11))
   expect track.repair(repair) fails OffTrack { .. }
+}
+
+// Uneven track over several sections, with soft ground, gaps, loose stone and a bridge.
+fn rough_track(seed: u64) -> List<Sleeper> {
+  var rng = random.new(seed)
+  List.filled_by(290, at => Sleeper {
+    height: rng.below(1_500),
+    stiffness: 30_000 + rng.below(40_000),
+    is_on_bridge: 120 <= at < 126,
+    gap: if rng.chance(0.2) { rng.below(2_000) } else { 0 },
+    looseness: if at > 240 { 1_000 } else { 0 },
+  })
+}
+
+// Bends the whole rail afresh for every train, and remembers nothing.
+fn plainly_worn(survey: [Sleeper], trains: [Train]) -> List<Sleeper> {
+  var sleepers = copy survey, owed = List.filled(survey.size, 0.0)
+  for train in trains {
+    for at, squeeze in peak_squeezes(Design {}, train, sleepers) {
+      owed[at] += F64(train.axles) * settlement_per_axle(Design {}.stone, sleepers[at], squeeze)
+    }
+
+    sink_stone(edit sleepers, edit owed)
+    sag_rail(Design {}, survey.map(sleeper => sleeper.height), edit sleepers)
+  }
+
+  sleepers
+}
+
+test "working in steps stays within a step of working out every train" {
+  survey = rough_track(each(1, 2))
+  trains = List.filled_by(400, i => if i % 3 == 0 { freight } else { express })
+  plain = plainly_worn(survey, trains)
+  expect plain[270].stone_level() < survey[270].stone_level() - 100
+
+  for step in [0, 25] {
+    var track = Track(Design { step }, survey)
+    for train in trains { track.run(train, 1) }
+    for at, sleeper in track.sleepers {
+      expect (sleeper.height - plain[at].height).abs() <= step
+      expect (sleeper.stone_level() - plain[at].stone_level()).abs() <= step
+    }
+  }
+}
+
+test "it makes no difference how the trains are split among calls" {
+  var track = Track(Design {}, rough_track(3))
+  for times in [1, 0, 7, 292] { track.run(freight, times) }
+  expect track.sleepers == worn(rough_track(3), freight, 300)
+}
+
+test "no train is forgotten when each has a weight of its own" {
+  trains = List.filled_by(3 * 256, i => Train { ..express, axle_load: 17_000 + i })
+  var track = Track(Design {}, level_track(3))
+  for train in trains { track.run(train, 1) }
+  expect track.sleepers == plainly_worn(level_track(3), trains)
+}
+
+test "frequent repairs elsewhere don't hold back settlement" {
+  var track = Track(Design {}, level_track(20))
+  for _ in 0..100 {
+    track.run(express, 10)
+    track.repair(repair_of(0, 0))
+  }
+
+  expect track.sleepers == worn(level_track(20), express, 1_000)
+}
+
+test "track that gives way names the sleeper, and goes on refusing trains" {
+  var survey = level_track(300)
+  for at in 201..300 { survey[at].height = 5_000_000 }
+  var track = Track(Design {}, survey)
+  for _ in 0..2 { expect track.run(express, 1) fails GaveWay { sleeper: 200 } }
+}
+
+test "any train on any track either runs or gives way" (
+  design: Design,
+  survey: List<Sleeper>,
+  train: Train,
+) {
+  var track = Track(design, survey)
+  track.run(train, 2) catch e { expect e.sleeper < survey.size }
+  for at, sleeper in track.sleepers { expect sleeper.height <= survey[at].height }
 }

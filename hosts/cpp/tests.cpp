@@ -34,7 +34,9 @@ static std::vector<Sleeper> level_track(size_t size) {
 static void trains_settle_stone_but_not_a_bridge() {
   auto survey = level_track(60);
   survey[0] = on_bridge(0, 60'000);
-  Track track(survey);
+  Design exact = ordinary_design();
+  exact.step = 0;
+  Track track(survey, exact);
   track.run(express, 1'000);
   EXPECT(track.profile()[0].height == 0);
   EXPECT(track.profile()[50].height == -38);

@@ -1,0 +1,115 @@
+// Counts the trains that pass, and works out how much settlement they've caused.
+//
+// Bending the rail is slow, and one train hardly changes the track. So the track is cut into
+// sections, and each remembers what a train does to it until it has moved by more than a step.
+
+import ./design { Design }
+import ./settle { settlement_per_axle }
+import ./survey { Depth, GaveWay, Sleeper, Stretch }
+import ./wheels { Train, influence, peak_squeezes }
+
+const section_size = 128
+
+// No more different trains than this are counted at once, or remembered from one count to the next.
+// That bounds the memory if every train has a weight of its own.
+const max_kinds = 256
+
+pub type Wear { sections: List<Section>, passed: Map<Train, Tally> }
+
+// How often a train has passed, and the most that it settles any sleeper each time.
+data Tally { times: Int, deepest: F64 }
+
+type Section {
+  stretch: Stretch,
+  // The section and all that can influence it, as they lately were. `seen[0]` is sleeper `first`.
+  first: Size,
+  seen: List<Sleeper>,
+  // How far a train settles each sleeper of the stretch, if the track is as in `seen`.
+  rates: Map<Train, List<F64>>,
+}
+
+pub fn Wear.new(sleepers: [Sleeper]) -> Wear {
+  var sections = List<Section>()
+  for start in 0..sleepers.size by section_size {
+    end = min(start + section_size, sleepers.size)
+    first = max(start - influence, 0)
+    seen = sleepers[first..min(end + influence, sleepers.size)]
+    sections.push(Section { stretch: Stretch { start, end }, first, seen, rates: Map() })
+  }
+
+  Wear { sections, passed: Map() }
+}
+
+// Counts one train, and returns the most that it settles any sleeper, in micrometers.
+pub fn Wear.count(edit self, design: Design, train: Train) -> F64 {
+  if edit @passed.get(train) is some(tally) {
+    tally.times += 1
+    return tally.deepest
+  }
+
+  var deepest = 0.0
+  for edit section in @sections {
+    if not section.rates.has(train) { section.rates[train] = section.find_rates(design, train) }
+    for rate in section.rates[train] {
+      if rate > deepest { deepest = rate }
+    }
+  }
+
+  @passed[train] = Tally { times: 1, deepest }
+  deepest
+}
+
+pub fn Wear.is_full(self) -> Bool { @passed.size >= max_kinds }
+
+// Adds the settlement from the trains that were counted to `owed`, and starts a new count.
+pub fn Wear.collect(edit self, edit owed: [F64]) {
+  for edit section in @sections {
+    for train, tally in @passed {
+      for i, rate in section.rates[train] {
+        owed[section.stretch.start + i] += F64(tally.times) * rate
+      }
+    }
+
+    if section.rates.size > max_kinds { section.rates.clear() }
+  }
+
+  @passed.clear()
+}
+
+// Forgets the rates of each section that has moved by more than `step` since they were found.
+pub fn Wear.notice(edit self, sleepers: [Sleeper], step: Depth) {
+  require @passed.is_empty()
+
+  for edit section in @sections {
+    now = sleepers[section.first..section.first + section.seen.size]
+    if has_moved(section.seen, now, step) {
+      section.seen.copy_from(now)
+      section.rates.clear()
+    }
+  }
+}
+
+fn has_moved(seen: [Sleeper], now: [Sleeper], step: Depth) -> Bool {
+  require seen.size == now.size
+
+  for at, before in seen {
+    if (now[at].height - before.height).abs() > step
+        or (now[at].gap - before.gap).abs() > step
+        or (now[at].looseness - before.looseness).abs() > step {
+      return true
+    }
+  }
+
+  false
+}
+
+fn Section.find_rates(self, design: Design, train: Train) -> List<F64> {
+  squeezes = peak_squeezes(design, train, @seen) catch e {
+    fail GaveWay { sleeper: @first + e.sleeper }
+  }
+
+  List.filled_by(@stretch.end - @stretch.start, i => {
+    at = @stretch.start - @first + i
+    F64(train.axles) * settlement_per_axle(design.stone, @seen[at], squeezes[at])
+  })
+}
