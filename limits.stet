@@ -84,6 +84,17 @@ pub fn required_speed(sleepers: [Sleeper], limits: [Limit], at: Size) -> Speed? 
   lowest
 }
 
+// Whether no sleeper of a stretch needs a restriction.
+pub fn is_clear(sleepers: [Sleeper], limits: [Limit], stretch: Stretch) -> Bool {
+  require stretch.end <= sleepers.size
+
+  for at in stretch.start..stretch.end {
+    if required_speed(sleepers, limits, at) is not none { return false }
+  }
+
+  true
+}
+
 // Returns the restrictions that a profile needs, in order along the track. Each is as long as it
 // can be, so two that touch have different speeds.
 export fn find_restrictions(sleepers: [Sleeper], limits: [Limit]) -> List<Restriction> {

@@ -1,5 +1,6 @@
 // Wears a railway's vertical alignment train by train.
 
+import ./forecast
 import ./limits
 import ./tamper { Repair }
 import ./track

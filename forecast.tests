@@ -1,0 +1,102 @@
+import ./design { Design }
+import ./samples { dipped_track, express, freight, level_track, repair_of, sleepers_at }
+
+// A dip of 12 mm, over soft ground that will bring it back.
+fn wet_spot() -> Track {
+  var survey = dipped_track(61, 12_000)
+  for at in 26..=34 { survey[at].stiffness = 25_000 }
+  Track(Design {}, survey)
+}
+
+fn plan_of(days: Size, visits: [Visit]) -> Plan {
+  Plan {
+    days,
+    services: [
+      Service { train: express, per_week: 280 },
+      Service { train: freight, per_week: 140 },
+    ],
+    visits,
+    limits: [Limit { defect: :dip(8), size: 8_000, speed: 80 }],
+  }
+}
+
+fn visit(day: Size, repair: Repair = repair_of(10, 50)) -> Visit { Visit { day, repair } }
+
+fn lives_of(days: Size, visits: [Visit]) -> List<(Size, Ending)> {
+  forecast(wet_spot(), plan_of(days, visits)).lives.map(life => (life.days, life.ending))
+}
+
+test "a repair lasts until the day when running the trains by hand finds a restriction" {
+  plan = plan_of(1_500, [visit(0)])
+  var track = wet_spot(), days = 0
+  track.repair(repair_of(10, 50))
+  loop {
+    track.run(express, 40)
+    track.run(freight, 20)
+    if not find_restrictions(track.sleepers, plan.limits).is_empty() { break }
+    days += 1
+  }
+
+  expect days > 30
+  expect lives_of(days + 50, plan.visits) == [(days, :restricted)]
+  expect lives_of(days + 1, plan.visits) == [(days, :restricted)]
+  expect lives_of(days, plan.visits) == [(days, :holding)]
+  expect forecast(wet_spot(), Plan { ..plan, days: days + 1 }).reports
+    == [report(days + 1, track.sleepers, plan.limits)]
+}
+
+test "a lift that's too small to clear the restriction has no life" {
+  expect lives_of(5, [visit(2, repair_of(10, 50, 1_000))]) == [(0, :ineffective)]
+}
+
+test "visits may be in any order, or after the plan's end" {
+  expect lives_of(20, [visit(15), visit(20), visit(3), visit(1 << 56)])
+    == [(5, :holding), (0, :not_made), (12, :reworked), (0, :not_made)]
+}
+
+test "a visit next door isn't rework, and two passes on one day are one job" {
+  expect lives_of(9, [visit(0), visit(4, repair_of(50, 61))]) == [(9, :holding), (5, :holding)]
+
+  pass = visit(0, repair_of(10, 50, 4_000))
+  expect lives_of(1, [pass]) == [(0, :ineffective)]
+  expect lives_of(1, [pass, pass]) == [(1, :holding), (1, :holding)]
+}
+
+test "a lift next door that leaves a repair in a dip ends its life" {
+  track = Track(Design {}, sleepers_at([0, 0, 0, 0, 30_000]))
+  plan = Plan {
+    days: 5,
+    services: [],
+    visits: [visit(0, repair_of(2, 3)), visit(2, repair_of(3, 4))],
+    limits: [Limit { defect: :dip(1), size: 7_000, speed: 50 }],
+  }
+
+  expect forecast(track, plan).lives[0] == Life { days: 2, ending: :restricted }
+}
+
+test "reports come as often as asked, and once at the end" {
+  (days, report_every, expected) = each((7, 3, "[3, 6, 7]"), (6, 3, "[3, 6]"), (0, 1, "[0]"))
+  found = forecast(wet_spot(), Plan { ..plan_of(days, []), report_every })
+  expect "{found.reports.map(one => one.days)}" == expected
+  expect found.reports.all(one => one.restrictions.size == 1)
+}
+
+test "any seven days have a week's trains, evenly spread" (per_week: Size, first: u32) {
+  service = Service { train: express, per_week }
+  counts = List.filled_by(7, i => service.trains_on(Int(first) + i))
+  expect counts.sum() == per_week and counts.all(count => 0 <= count - per_week / 7 <= 1)
+}
+
+test "a visit that's off the track is refused, even if it would never be made" {
+  expect lives_of(1, [visit(0), visit(9, repair_of(0, 62))]) fails :off_track(_)
+}
+
+test "track that gives way says when, and a plan that ends before then succeeds" {
+  var survey = level_track(9)
+  for edit sleeper in survey { sleeper.height = -9_999_999_900 }
+  track = Track(Design {}, survey)
+
+  // It has room for four steps of 25 micrometers. At 6.2 a day, the fifth comes on day 20.
+  expect forecast(track, plan_of(30, [])) fails :gave_way(Collapse { day: 20, sleeper: 0 })
+  expect forecast(track, plan_of(20, [])) succeeds
+}
