@@ -1,6 +1,6 @@
 // Follows a plan of traffic and repairs day by day, and finds how long each repair lasts.
 
-import ./limits { Limit, Restriction, find_restrictions, is_clear }
+import ./limits { Limit, Restriction, find_restrictions, is_clear, is_unrestricted }
 import ./survey { Sleeper }
 import ./tamper { OffTrack, Repair }
 import ./track { Track }
@@ -49,8 +49,33 @@ pub data Collapse { day: Size, sleeper: Size }
 
 pub type Problem = off_track(OffTrack) | gave_way(Collapse)
 
+// Whether each repair's stretch needs no restriction in any report that falls within its life.
+spec fn are_borne_out(lives: [Life], reports: [Report], plan: Plan) -> Bool {
+  lives.size == plan.visits.size and every i in 0..lives.size {
+    every one in reports {
+      if 0 < one.days - plan.visits[i].day <= lives[i].days {
+        is_unrestricted(one.profile, plan.limits, plan.visits[i].repair.stretch)
+      }
+    }
+  }
+}
+
+// Whether the repairs that still hold have been counted up to `day`, and none has been past it.
+spec fn are_counted_to(day: Int, lives: [Life], visits: [Visit]) -> Bool {
+  lives.size == visits.size and every i in 0..lives.size {
+    if lives[i].ending is :holding {
+      visits[i].day + lives[i].days == day
+    } else {
+      lives[i].days == 0 or visits[i].day + lives[i].days <= day
+    }
+  }
+}
+
 // Works out what a plan would do to the track, which is itself left as it is.
 export fn forecast(start: Track, plan: Plan) -> Forecast fails Problem {
+  // A repair is never said to last to a day when a report shows that it needs a restriction.
+  claim if succeeds { are_borne_out(result.lives, result.reports, plan) }
+
   for visit in plan.visits {
     visit.repair.check_fits(start.sleepers.size) catch e { fail :off_track(e) }
   }
@@ -58,9 +83,8 @@ export fn forecast(start: Track, plan: Plan) -> Forecast fails Problem {
   var track = copy start, reports = List<Report>()
   var lives = List.filled(plan.visits.size, Life { days: 0, ending: :not_made })
   for day in 0..plan.days {
-    if day > 0 and plan.report_every > 0 and day % plan.report_every == 0 {
-      reports.push(report(day, track.sleepers, plan.limits))
-    }
+    invariant are_counted_to(day, lives, plan.visits) and are_borne_out(lives, reports, plan)
+    invariant every one in reports { one.days <= day }
 
     if plan.visits.any(visit => visit.day == day) {
       make_visits(plan.visits, day, edit track)
@@ -72,10 +96,15 @@ export fn forecast(start: Track, plan: Plan) -> Forecast fails Problem {
     }
 
     judge_evening(plan, track.sleepers, edit lives)
+    if plan.reports_after(day + 1) { reports.push(report(day + 1, track.sleepers, plan.limits)) }
   }
 
-  reports.push(report(plan.days, track.sleepers, plan.limits))
+  if plan.days == 0 { reports.push(report(0, track.sleepers, plan.limits)) }
   Forecast { lives, reports }
+}
+
+fn Plan.reports_after(self, days: Size) -> Bool {
+  days == @days or (@report_every > 0 and days % @report_every == 0)
 }
 
 fn report(days: Size, profile: [Sleeper], limits: [Limit]) -> Report {
@@ -102,9 +131,15 @@ fn run_trains(services: [Service], day: Size, edit track: Track) {
 // Starts the lives of the day's repairs, and ends those that they've disturbed.
 fn judge_morning(plan: Plan, day: Size, sleepers: [Sleeper], edit lives: [Life]) {
   require lives.size == plan.visits.size
+  proved require are_counted_to(day, lives, plan.visits)
+  claim are_counted_to(day, lives, plan.visits)
+  claim every k in 0..lives.size { lives[k].days <= (old lives)[k].days }
 
   made = plan.visits.filter(visit => visit.day == day)
   for i, visit in plan.visits {
+    invariant are_counted_to(day, lives, plan.visits)
+    invariant every k in 0..lives.size { lives[k].days <= (old lives)[k].days }
+
     stretch = visit.repair.stretch
     if visit.day == day {
       has_worked = is_clear(sleepers, plan.limits, stretch)
@@ -119,11 +154,29 @@ fn judge_morning(plan: Plan, day: Size, sleepers: [Sleeper], edit lives: [Life])
   }
 }
 
+// Whether a life has gained a day just if it was holding and its stretch is still good.
+spec fn is_aged(before: Life, after: Life, is_good: Bool) -> Bool {
+  if before.ending is :holding and is_good {
+    after.ending is :holding and after.days == before.days + 1
+  } else {
+    after.ending is not :holding and after.days == before.days
+  }
+}
+
 // Adds a day to the life of each repair that's still good, and ends the others.
 fn judge_evening(plan: Plan, sleepers: [Sleeper], edit lives: [Life]) {
   require lives.size == plan.visits.size
+  claim every k, one in plan.visits {
+    is_aged((old lives)[k], lives[k], is_unrestricted(sleepers, plan.limits, one.repair.stretch))
+  }
 
   for i, visit in plan.visits {
+    invariant every k, one in plan.visits[..i] {
+      is_aged((old lives)[k], lives[k], is_unrestricted(sleepers, plan.limits, one.repair.stretch))
+    }
+
+    invariant every k in i..lives.size { lives[k] == (old lives)[k] }
+
     if lives[i].ending is not :holding { continue }
     if is_clear(sleepers, plan.limits, visit.repair.stretch) {
       lives[i].days += 1

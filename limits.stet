@@ -84,11 +84,19 @@ pub fn required_speed(sleepers: [Sleeper], limits: [Limit], at: Size) -> Speed? 
   lowest
 }
 
+pub spec fn is_unrestricted(sleepers: [Sleeper], limits: [Limit], stretch: Stretch) -> Bool {
+  stretch.end <= sleepers.size
+    and every at in stretch.start..stretch.end { is_required(none, sleepers, limits, at) }
+}
+
 // Whether no sleeper of a stretch needs a restriction.
 pub fn is_clear(sleepers: [Sleeper], limits: [Limit], stretch: Stretch) -> Bool {
   require stretch.end <= sleepers.size
+  claim result == is_unrestricted(sleepers, limits, stretch)
 
   for at in stretch.start..stretch.end {
+    invariant every done in stretch.start..at { is_required(none, sleepers, limits, done) }
+
     if required_speed(sleepers, limits, at) is not none { return false }
   }
 
