@@ -14,3 +14,7 @@ compile() {
 
 compile tests
 dist/tests
+
+compile planner
+dist/planner > dist/planner.txt
+grep -q "on day 30 lasts" dist/planner.txt

@@ -2,6 +2,7 @@
 #include <cmath>
 #include <cstdio>
 #include <cstdlib>
+#include <future>
 #include <optional>
 
 #include "trackbed.hpp"
@@ -92,6 +93,41 @@ static void a_repair_lifts_to_its_limit_and_a_bad_one_throws() {
   EXPECT(track.profile()[2].height == -4'000);
 }
 
+static void forecasts_on_several_threads_agree_and_leave_the_track_alone() {
+  auto survey = level_track(300);
+  survey[150].height = -9'000;
+  const Track track(survey);
+  const Plan plan = {200, {{express, 700}}, {{120, {{140, 160}, 20'000, 20}}},
+                     {dip_limit(5, 8'000, 60)}, 100};
+
+  std::vector<std::future<Forecast>> running;
+  for (int i = 0; i < 4; i++) {
+    running.push_back(std::async(std::launch::async, [&] { return track.forecast(plan); }));
+  }
+
+  Forecast own = track.forecast(plan);
+  for (auto &other : running) {
+    Forecast found = other.get();
+    EXPECT(found.lives.at(0).days == 80 && found.lives[0].ending == trackbed_Ending_holding);
+    EXPECT(found.reports.size() == 2 && found.reports[0].days == 100);
+    EXPECT(found.reports[0].restrictions.size() == 1 && found.reports[1].restrictions.empty());
+    EXPECT(found.reports[1].profile[150].height == own.reports[1].profile[150].height);
+  }
+  EXPECT(track.profile()[150].height == -9'000);
+}
+
+static void a_bad_plan_throws() {
+  auto survey = level_track(5);
+  survey[3].height = survey[4].height = 5'000'000;
+  const Track track(survey);
+  Plan plan = {30, {{express, 1}}, {}, {}, 0};
+  EXPECT(thrown<Collapse>([&] { track.forecast(plan); }).value().day == 6);
+  plan.visits = {{0, {{0, 6}, 0, 0}}};
+  EXPECT(thrown<OffTrack>([&] { track.forecast(plan); }).has_value());
+  plan.visits = {{-1, {{0, 5}, 0, 0}}};
+  EXPECT(thrown<Stopped>([&] { track.forecast(plan); }).has_value());
+}
+
 int main() {
   trains_settle_stone_but_not_a_bridge();
   each_kind_of_limit_is_found();
@@ -99,4 +135,6 @@ int main() {
   a_number_out_of_range_throws_and_keeps_the_track();
   a_cliff_gives_way();
   a_repair_lifts_to_its_limit_and_a_bad_one_throws();
+  forecasts_on_several_threads_agree_and_leave_the_track_alone();
+  a_bad_plan_throws();
 }

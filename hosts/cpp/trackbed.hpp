@@ -17,12 +17,35 @@
 namespace trackbed {
 
 using Design = trackbed_Design;
+using Life = trackbed_Life;
 using Limit = trackbed_Limit;
 using Repair = trackbed_Repair;
 using Restriction = trackbed_Restriction;
+using Service = trackbed_Service;
 using Sleeper = trackbed_Sleeper;
 using Stretch = trackbed_Stretch;
 using Train = trackbed_Train;
+using Visit = trackbed_Visit;
+
+struct Plan {
+  int64_t days = 0;
+  std::vector<Service> services;
+  std::vector<Visit> visits;
+  std::vector<Limit> limits;
+  int64_t report_every = 0;  // In days. There's always a report at the end.
+};
+
+// The track after that many days of the plan.
+struct Report {
+  int64_t days;
+  std::vector<Sleeper> profile;
+  std::vector<Restriction> restrictions;
+};
+
+struct Forecast {
+  std::vector<Life> lives;  // One for each of the plan's visits, in the same order.
+  std::vector<Report> reports;
+};
 
 // A number was outside its range, which changes nothing, or the library ran out of memory.
 struct Stopped : std::runtime_error {
@@ -34,6 +57,12 @@ struct GaveWay : std::runtime_error {
   int64_t sleeper;
   explicit GaveWay(int64_t at)
       : std::runtime_error("the track gave way at sleeper " + std::to_string(at)), sleeper(at) {}
+};
+
+// The same, during a forecast. A plan of `day` days would end just before it.
+struct Collapse : GaveWay {
+  int64_t day;
+  explicit Collapse(trackbed_Collapse found) : GaveWay(found.sleeper), day(found.day) {}
 };
 
 // A repair's stretch runs backward, or past the end of the track. Nothing was changed.
@@ -58,6 +87,11 @@ template <class Value> auto dropping(Value &value, void (*drop)(Value *)) {
 
 template <class List> auto to_vector(const List &list) {
   return std::vector(list.data, list.data + list.size);
+}
+
+// A capacity of 0 tells the library to read the items in place, and never to change them.
+template <class List, class Item> List lend(const std::vector<Item> &items) {
+  return {const_cast<Item *>(items.data()), items.size(), 0};
 }
 
 }  // namespace detail
@@ -126,6 +160,26 @@ class Track {
     trackbed_NothingOrOffTrack result;
     check_edit(trackbed_try_Track_repair(nullptr, handle(), &repair, &result));
     if (result.kind == trackbed_NothingOrOffTrack_failed) throw OffTrack(result.failed.stretch);
+  }
+
+  Forecast forecast(const Plan &plan) const {
+    trackbed_Plan lent = {plan.days, detail::lend<trackbed_ServiceList>(plan.services),
+                          detail::lend<trackbed_VisitList>(plan.visits),
+                          detail::lend<trackbed_LimitList>(plan.limits), plan.report_every};
+    trackbed_ForecastOrProblem result;
+    detail::check(trackbed_try_forecast(nullptr, handle(), &lent, &result));
+    if (result.kind == trackbed_ForecastOrProblem_failed) {
+      if (result.failed.kind == trackbed_Problem_gave_way) throw Collapse(result.failed.gave_way);
+      throw OffTrack(result.failed.off_track.stretch);
+    }
+
+    auto owner = detail::dropping(result.ok, trackbed_drop_Forecast);
+    Forecast found{detail::to_vector(result.ok.lives), {}};
+    for (const auto &report : detail::to_vector(result.ok.reports)) {
+      found.reports.push_back(
+          {report.days, detail::to_vector(report.profile), detail::to_vector(report.restrictions)});
+    }
+    return found;
   }
 
  private:
