@@ -6,10 +6,8 @@ stet build --lib c trackbed.stet -o dist/c
 (cd dist/c && cc -O2 -DSTET_HIDES_NOTHING -c trackbed_*.c && ar rs libtrackbed.a trackbed_*.o)
 
 compile() {
-  name=$1
-  shift
-  c++ -std=c++17 -O2 -Wall -Wextra -Werror "$@" -Idist/c "hosts/cpp/$name.cpp" \
-    dist/c/libtrackbed.a -pthread -o "dist/$name"
+  c++ -std=c++17 -O2 -Wall -Wextra -Werror -Idist/c "hosts/cpp/$1.cpp" \
+    dist/c/libtrackbed.a -pthread -o "dist/$1"
 }
 
 compile tests
@@ -18,3 +16,6 @@ dist/tests
 compile planner
 dist/planner > dist/planner.txt
 grep -q "on day 30 lasts" dist/planner.txt
+
+compile main_line
+dist/main_line 10 2
