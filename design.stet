@@ -40,7 +40,7 @@ pub data Design {
   stone: Stone = Stone {},
   // Settlement is put into the profile once some sleeper may have gathered this many micrometers.
   // A smaller step is slower and more exact, and with 0 every train is worked out afresh.
-  step: Depth = 25,
+  step: Depth = 50,
 }
 
 pub const gravity = 9.81

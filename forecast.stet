@@ -128,6 +128,18 @@ fn run_trains(services: [Service], day: Size, edit track: Track) {
   for service in services { track.run(service.train, service.trains_on(day)) }
 }
 
+// Returns, for each sleeper, whether one of the day's visits covers it.
+fn sleepers_worked(visits: [Visit], day: Size, track_size: Size) -> List<Bool> {
+  var worked = List.filled(track_size, false)
+  for visit in visits {
+    if visit.day == day {
+      worked[visit.repair.stretch.start..visit.repair.stretch.end].fill(true)
+    }
+  }
+
+  worked
+}
+
 // Starts the lives of the day's repairs, and ends those that they've disturbed.
 fn judge_morning(plan: Plan, day: Size, sleepers: [Sleeper], edit lives: [Life]) {
   require lives.size == plan.visits.size
@@ -135,7 +147,7 @@ fn judge_morning(plan: Plan, day: Size, sleepers: [Sleeper], edit lives: [Life])
   claim are_counted_to(day, lives, plan.visits)
   claim every k in 0..lives.size { lives[k].days <= (old lives)[k].days }
 
-  made = plan.visits.filter(visit => visit.day == day)
+  worked = sleepers_worked(plan.visits, day, sleepers.size)
   for i, visit in plan.visits {
     invariant are_counted_to(day, lives, plan.visits)
     invariant every k in 0..lives.size { lives[k].days <= (old lives)[k].days }
@@ -145,7 +157,7 @@ fn judge_morning(plan: Plan, day: Size, sleepers: [Sleeper], edit lives: [Life])
       has_worked = is_clear(sleepers, plan.limits, stretch)
       lives[i] = Life { days: 0, ending: if has_worked { :holding } else { :ineffective } }
     } else if lives[i].ending is :holding {
-      if made.any(other => other.repair.stretch.overlaps(stretch)) {
+      if worked[stretch.start..stretch.end].has(true) {
         lives[i].ending = :reworked
       } else if not is_clear(sleepers, plan.limits, stretch) {
         lives[i].ending = :restricted

@@ -96,7 +96,7 @@ test "track that gives way says when, and a plan that ends before then succeeds"
   for edit sleeper in survey { sleeper.height = -9_999_999_900 }
   track = Track(Design {}, survey)
 
-  // It has room for four steps of 25 micrometers. At 6.2 a day, the fifth comes on day 20.
-  expect forecast(track, plan_of(30, [])) fails :gave_way(Collapse { day: 20, sleeper: 0 })
-  expect forecast(track, plan_of(20, [])) succeeds
+  // It has room for two steps of 50 micrometers. At 6.2 a day, the third comes on day 24.
+  expect forecast(track, plan_of(30, [])) fails :gave_way(Collapse { day: 24, sleeper: 0 })
+  expect forecast(track, plan_of(24, [])) succeeds
 }

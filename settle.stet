@@ -80,6 +80,12 @@ pub fn sag_rail(design: Design, unbent: [Height], edit sleepers: [Sleeper]) {
 fn free_drop(sags: [Int], at: Size, weight: Int) -> Int? {
   require at < sags.size
 
+  // Away from the ends, the loop below comes to this.
+  if 2 <= at < sags.size - 2 {
+    outer = sags[at - 2] + sags[at + 2] - 4 * (sags[at - 1] + sags[at + 1])
+    return (weight - outer).ceil_div(6) - sags[at]
+  }
+
   var held = 0, stiffness = 0
   for bend in max(at - 1, 1)..min(at + 2, sags.size - 1) {
     lever = if bend == at { -2 } else { 1 }

@@ -53,10 +53,6 @@ pub data Stretch { start: Size, end: Size }
 
 pub fn Stretch.has(self, at: Int) -> Bool { @start <= at < @end }
 
-pub fn Stretch.overlaps(self, other: Stretch) -> Bool {
-  max(@start, other.start) < min(@end, other.end)
-}
-
 // Returns twice the depth of a sleeper below the straight line between those that are `reach`
 // before and after it. That's a whole number, which the depth may not be. A hump is negative. Near
 // an end of the track, the line is shortened to fit.

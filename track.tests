@@ -104,7 +104,7 @@ test "working in steps stays within a step of working out every train" {
   plain = plainly_worn(survey, trains)
   expect plain[270].stone_level() < survey[270].stone_level() - 100
 
-  for step in [0, 25] {
+  for step in [0, 25, 50] {
     var track = Track(Design { step }, survey)
     for train in trains { track.run(train, 1) }
     for at, sleeper in track.sleepers {
@@ -130,11 +130,12 @@ test "no train is forgotten when each has a weight of its own" {
 test "frequent repairs elsewhere don't hold back settlement" {
   var track = Track(Design {}, level_track(20))
   for _ in 0..100 {
-    track.run(express, 10)
+    track.run(express, 20)
     track.repair(repair_of(0, 0))
   }
 
-  expect track.sleepers == worn(level_track(20), express, 1_000)
+  expect track.sleepers == worn(level_track(20), express, 2_000)
+  expect track.sleepers[0].height == -50
 }
 
 test "track that gives way names the sleeper, and goes on refusing trains" {

@@ -24,9 +24,12 @@ type Section {
   // The section and all that can influence it, as they lately were. `seen[0]` is sleeper `first`.
   first: Size,
   seen: List<Sleeper>,
-  // How far a train settles each sleeper of the stretch, if the track is as in `seen`.
-  rates: Map<Train, List<F64>>,
+  // What each train does if the track is as in `seen`.
+  rates: Map<Train, Rates>,
 }
+
+// How far a train settles each sleeper of a section, and the most that it settles any.
+data Rates { each: List<F64>, deepest: F64 }
 
 pub fn Wear.new(sleepers: [Sleeper]) -> Wear {
   var sections = List<Section>()
@@ -50,9 +53,7 @@ pub fn Wear.count(edit self, design: Design, train: Train) -> F64 {
   var deepest = 0.0
   for edit section in @sections {
     if not section.rates.has(train) { section.rates[train] = section.find_rates(design, train) }
-    for rate in section.rates[train] {
-      if rate > deepest { deepest = rate }
-    }
+    deepest = max(deepest, section.rates[train].deepest)
   }
 
   @passed[train] = Tally { times: 1, deepest }
@@ -65,7 +66,7 @@ pub fn Wear.is_full(self) -> Bool { @passed.size >= max_kinds }
 pub fn Wear.collect(edit self, edit owed: [F64]) {
   for edit section in @sections {
     for train, tally in @passed {
-      for i, rate in section.rates[train] {
+      for i, rate in section.rates[train].each {
         owed[section.stretch.start + i] += F64(tally.times) * rate
       }
     }
@@ -103,13 +104,15 @@ fn has_moved(seen: [Sleeper], now: [Sleeper], step: Depth) -> Bool {
   false
 }
 
-fn Section.find_rates(self, design: Design, train: Train) -> List<F64> {
+fn Section.find_rates(self, design: Design, train: Train) -> Rates {
   squeezes = peak_squeezes(design, train, @seen) catch e {
     fail GaveWay { sleeper: @first + e.sleeper }
   }
 
-  List.filled_by(@stretch.end - @stretch.start, i => {
+  each = List.filled_by(@stretch.end - @stretch.start, i => {
     at = @stretch.start - @first + i
     F64(train.axles) * settlement_per_axle(design.stone, @seen[at], squeezes[at])
   })
+
+  Rates { each, deepest: each.max() else panic("no section is empty") }
 }
