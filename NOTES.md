@@ -13,3 +13,14 @@
 4. Each sleeper is in at most one reported restriction, at the lowest speed that the table requires there. A sleeper that needs one is never left out.
 5. The load that an unsupported sleeper doesn't carry goes to its neighbors, and none of it is lost.
 6. A repair is never reported to last past the day when its stretch needs a restriction.
+
+## Other rules
+- A defect of exactly a row's size counts, so a row of size 0 also restricts perfect track.
+- Near an end of the track, a limit's chord is shortened to fit, so the first and last sleepers measure no dip or hump. Wheels take the track to go on as it is at each end.
+- The rail keeps the shape of the survey as its own, so a surveyed kink tends to come back after a repair. A new track that's made from a profile takes that as a fresh survey, and won't wear exactly as the old one would have.
+- Sleepers that were surveyed as hanging may sag further with the first settlement. A gap on a bridge never changes.
+- In a forecast, each day has its visits first, and then each service's trains in the order given. A service of one train a week runs on days 6, 13 and so on.
+- A repair's life is judged after each day's trains, and after the machines on a day with visits. Only sleepers in its own stretch count.
+- A visit on a later day to any of a repair's sleepers ends that repair's life as reworked. Visits on the same day are judged together.
+- A plan with a visit that's off the track is refused, even if the visit falls after the plan's end.
+- The track gives way if a wheel's force would pass 10 MN, a gap one meter, or the stone's level 10 km below the datum. A run then stops, and keeps the settlement that had shown. A forecast returns only the day and the sleeper.

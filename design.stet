@@ -2,15 +2,9 @@
 
 import ./survey { Depth }
 
-// In millimeters.
 pub type Spacing = Int where 200 <= it <= 1_000
-
-// In kilonewton square meters.
 pub type Rigidity = Int where 100 <= it <= 40_000
-
-// In newtons.
 pub type Weight = Int where 1 <= it <= 100_000
-
 pub type Percent = Int where 0 <= it <= 100
 pub type Factor = F64 where 0.0 <= it <= 1_000_000.0
 pub type Exponent = F64 where 1.0 <= it <= 10.0
@@ -23,7 +17,7 @@ pub data Stone {
   exponent: Exponent = 2.5,
   // Each millimeter of looseness adds this many times firm stone's rate.
   loose_boost: Factor = 20.0,
-  // The looseness that repacking leaves, even where nothing is lifted.
+  // The looseness that repacking leaves, even where nothing is lifted, in micrometers.
   disturbance: Depth = 1_000,
   // The share of the stone's rise in a repair that's added to that.
   memory: Percent = 30,
@@ -31,11 +25,11 @@ pub data Stone {
 
 // The defaults are for 60 kg rail on concrete sleepers.
 pub data Design {
-  // The distance from one sleeper to the next.
+  // The distance from one sleeper to the next, in millimeters.
   spacing: Spacing = 600,
-  // One rail's flexural rigidity, EI.
+  // One rail's flexural rigidity, EI, in kilonewton square meters.
   rigidity: Rigidity = 6_400,
-  // The weight of half a sleeper, and of one rail from there to the next.
+  // The weight of half a sleeper, and of one rail from there to the next, in newtons.
   weight: Weight = 1_800,
   stone: Stone = Stone {},
   // Settlement is put into the profile once some sleeper may have gathered this many micrometers.

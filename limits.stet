@@ -11,8 +11,8 @@ pub type Reach = Size where it >= 1
 // A dip or a hump is measured from the middle of a chord, and a gap under the sleeper.
 pub type Defect = dip(Reach) | hump(Reach) | gap
 
-// One row of the user's table: where the defect is at least `size`, trains go no faster than
-// `speed`. The rows may be in any order.
+// One row of the user's table: where the defect is at least `size` micrometers, trains go no
+// faster than `speed` kilometers an hour. The rows may be in any order.
 pub data Limit { defect: Defect, size: Depth, speed: Speed }
 
 pub data Restriction { stretch: Stretch, speed: Speed }

@@ -16,10 +16,11 @@ pub type Looseness = Int where 0 <= it <= 3 * max_depth
 // about 60,000.
 pub type Stiffness = Int where 1_000 <= it <= 10_000_000
 
-// One sleeper, as it was surveyed or as it is now.
+// One sleeper, as it was surveyed or as it is now. Its lengths are in micrometers.
 pub data Sleeper {
   // The rail's level when no train is on it.
   height: Height,
+  // The ground's, under one rail, in newtons per millimeter.
   stiffness: Stiffness,
   // A sleeper on a fixed bridge has no stone. It never settles, and can't be lifted.
   is_on_bridge: Bool = false,

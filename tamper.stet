@@ -5,10 +5,10 @@ import ./survey { Depth, Height, Sleeper, Stretch }
 
 pub data Repair {
   stretch: Stretch,
-  // The most that this repair may raise the rail anywhere.
+  // The most that this repair may raise the rail anywhere, in micrometers.
   lift_limit: Depth,
   // The length of the machine's straightedge, in spaces between sleepers. It lifts out the whole of
-  // a dip that's no longer than this, and eases one that is. With 0, it only repacks.
+  // a dip that's no longer than this, and eases a longer one. With 0, it only repacks.
   chord: Size,
 }
 

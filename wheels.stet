@@ -12,10 +12,11 @@ pub type AxleMass = Int where 20 <= it <= 100_000
 // A train whose axles are all alike. Give a locomotive and its wagons as two trains.
 pub data Train {
   axles: Size,
-  // All that one axle puts on the rails when it stands still.
+  // All that one axle puts on the rails when it stands still, in kilograms.
   axle_load: AxleMass,
   // The part of that which is below the springs, and so has to follow every dip.
   unsprung_mass: AxleMass,
+  // In kilometers an hour.
   speed: Speed,
 }
 
