@@ -18,7 +18,7 @@ pub data Train {
   unsprung_mass: AxleMass,
   // In kilometers an hour.
   speed: Speed,
-}
+} where unsprung_mass <= axle_load
 
 // No rail would survive a blow of a thousand tonnes.
 const breaking_force = 1e7

@@ -71,6 +71,7 @@ static void a_number_out_of_range_throws_and_keeps_the_track() {
 
   Track track(level_track(5));
   EXPECT(thrown<Stopped>([&] { track.run({40, 17'000, 1'800, -1}); }).has_value());
+  EXPECT(thrown<Stopped>([&] { track.run({40, 1'800, 17'000, 200}); }).has_value());
   EXPECT(thrown<Stopped>([&] { track.run(express, -1); }).has_value());
   EXPECT(track.profile().size() == 5);
 }
