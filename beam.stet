@@ -24,8 +24,9 @@ pub type Beam {
 // can't make the search go back and forth.
 const tolerance = 0.001
 
-// A hanging sleeper is left a spring that's this much weaker than the rail, which keeps the rail
-// from toppling when a guess rests it on one sleeper or none.
+// A hanging sleeper next to the wheel is left a spring that's this much weaker than the rail, which
+// keeps the rail from toppling when a guess rests it on one sleeper or none. Those further off get
+// none, since some guesses leave them out, and the search only ends if all solve the same problem.
 const faint = 1e-9
 
 // Guesses are mended all at once for this many rounds, which nearly always settles them. After
@@ -74,7 +75,8 @@ fn Beam.bend(self, seats: [Seat], force: F64) -> Deflections {
 
   var pushes = [Push {}; width]
   for i in first..=last {
-    spring = if @touching[i] { seats[i].stiffness } else { faint * @bending }
+    prop = if (i - reach).abs() == 1 { faint * @bending } else { 0.0 }
+    spring = if @touching[i] { seats[i].stiffness } else { prop }
     pushes[i] = Push { spring, load: spring * seats[i].gap + if i == reach { force } else { 0.0 } }
   }
 

@@ -71,7 +71,7 @@ fn any_scale(edit rng: random.Rng, low: F64, high: F64) -> F64 {
   low * (high / low).pow(rng.float())
 }
 
-test "no load is lost, over the whole range of rails, wheels, ground and gaps" (seed: u64) {
+fn expect_random_wheels_balanced(seed: u64) {
   var rng = random.new(seed)
   bending = any_scale(edit rng, 0.1, 5_000.0)
   var beam = Beam(bending)
@@ -83,7 +83,15 @@ test "no load is lost, over the whole range of rails, wheels, ground and gaps" (
       gap: if rng.chance(share_hanging) { (deepest * rng.float()).floor() } else { 0.0 },
     })
 
-    force = any_scale(edit rng, 100.0, 10_000_000.0)
+    force = any_scale(edit rng, 1e-12, 10_000_000.0)  // A wheel may be about to leave the rail.
     expect_balanced(seats, bending, force, beam.press(seats, force))
   }
+}
+
+test "no load is lost, over the whole range of rails, wheels, ground and gaps" (seed: u64) {
+  expect_random_wheels_balanced(seed)
+}
+
+test "wheels that once sent the search in circles are balanced" {
+  expect_random_wheels_balanced(4_332_269_829_150_585_197)
 }

@@ -48,3 +48,13 @@ test "the bottom of a dip is pressed hardest" {
   squeezes = peak_squeezes(Design {}, express, dipped_track(41, 5_000))
   expect squeezes.find_max_by(squeeze => squeeze) == 20
 }
+
+test "the search ends when a stiff rail rests on a few sleepers among deep gaps" {
+  stiffness = [
+    65_535, 6_021_541, 2_050, 2_973_472, 1_559_047, 9_767_282, 64_776, 6_238_286, 6_123_343,
+  ]
+  gaps = [902_679, 791_341, 514, 952_546, 571_479, 999_999, 1, 999_999, 161]
+  track = List.filled_by(9, at => Sleeper { height: 0, stiffness: stiffness[at], gap: gaps[at] })
+  train = Train { ..express, axle_load: 11_324 }
+  expect peak_squeezes(Design { spacing: 329, rigidity: 18_770 }, train, track)[6] > 0.0
+}
