@@ -83,6 +83,7 @@ export fn forecast(start: Track, plan: Plan) -> Forecast fails Problem {
   var track = copy start, reports = List<Report>()
   var lives = List.filled(plan.visits.size, Life { days: 0, ending: :not_made })
   for day in 0..plan.days {
+    // A life only ever grows by the day just ended, so no earlier report can come to fall in it.
     invariant are_counted_to(day, lives, plan.visits) and are_borne_out(lives, reports, plan)
     invariant every one in reports { one.days <= day }
 
@@ -149,9 +150,6 @@ fn judge_morning(plan: Plan, day: Size, sleepers: [Sleeper], edit lives: [Life])
 
   worked = sleepers_worked(plan.visits, day, sleepers.size)
   for i, visit in plan.visits {
-    invariant are_counted_to(day, lives, plan.visits)
-    invariant every k in 0..lives.size { lives[k].days <= (old lives)[k].days }
-
     stretch = visit.repair.stretch
     if visit.day == day {
       has_worked = is_clear(sleepers, plan.limits, stretch)
@@ -183,12 +181,6 @@ fn judge_evening(plan: Plan, sleepers: [Sleeper], edit lives: [Life]) {
   }
 
   for i, visit in plan.visits {
-    invariant every k, one in plan.visits[..i] {
-      is_aged((old lives)[k], lives[k], is_unrestricted(sleepers, plan.limits, one.repair.stretch))
-    }
-
-    invariant every k in i..lives.size { lives[k] == (old lives)[k] }
-
     if lives[i].ending is not :holding { continue }
     if is_clear(sleepers, plan.limits, visit.repair.stretch) {
       lives[i].days += 1

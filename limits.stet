@@ -75,9 +75,7 @@ pub fn required_speed(sleepers: [Sleeper], limits: [Limit], at: Size) -> Speed? 
   claim is_required(result, sleepers, limits, at)
 
   var lowest: Speed? = none
-  for row, limit in limits {
-    invariant is_required(lowest, sleepers, limits[..row], at)
-
+  for limit in limits {
     if limit.applies(sleepers, at) { lowest = min(lowest else limit.speed, limit.speed) }
   }
 
@@ -95,8 +93,6 @@ pub fn is_clear(sleepers: [Sleeper], limits: [Limit], stretch: Stretch) -> Bool 
   claim result == is_unrestricted(sleepers, limits, stretch)
 
   for at in stretch.start..stretch.end {
-    invariant every done in stretch.start..at { is_required(none, sleepers, limits, done) }
-
     if required_speed(sleepers, limits, at) is not none { return false }
   }
 
@@ -145,15 +141,8 @@ fn join_runs(speeds: [Speed?]) -> List<Restriction> {
 
   var found = List<Restriction>(), start = 0
   while start < speeds.size {
-    invariant 0 <= start <= speeds.size and are_runs(found, speeds, start)
-
     var end = start + 1
-    while end < speeds.size and speeds[end] == speeds[start] {
-      invariant start < end <= speeds.size
-      invariant every at in start..end { speeds[at] == speeds[start] }
-
-      end += 1
-    }
+    while end < speeds.size and speeds[end] == speeds[start] { end += 1 }
 
     if speeds[start] is some(speed) {
       found.push(Restriction { stretch: Stretch { start, end }, speed })

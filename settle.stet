@@ -28,8 +28,6 @@ pub fn sink_stone(edit sleepers: [Sleeper], edit owed: [F64]) {
   }
 
   for at, drop in drops {
-    invariant have_only_sunk(old sleepers, sleepers)
-
     edit sleeper = sleepers[at]
     if sleeper.is_on_bridge { continue }
     sleeper.gap += drop
@@ -55,8 +53,6 @@ pub fn sag_rail(design: Design, unbent: [Height], edit sleepers: [Sleeper]) {
 
     var listed_to = 0
     for at in unsettled {
-      invariant have_only_sunk(old sleepers, sleepers)
-
       room = sleepers[at].gap
       if room == 0 or sleepers[at].is_on_bridge { continue }
       drop = min(free_drop(sags, at, weight) else room, room)

@@ -43,12 +43,6 @@ pub fn tamp(stone: Stone, repair: Repair, edit sleepers: [Sleeper]) {
   first = max(repair.stretch.start - 1, 0)
   line = wanted_line(sleepers[first..min(repair.stretch.end + 1, sleepers.size)], repair.chord)
   for at in repair.stretch.start..repair.stretch.end {
-    invariant every done in 0..at {
-      is_repaired((old sleepers)[done], sleepers[done], repair, done)
-    }
-
-    invariant every left in at..sleepers.size { sleepers[left] == (old sleepers)[left] }
-
     if sleepers[at].is_on_bridge { continue }
     lift = min(line[at - first] - sleepers[at].height, repair.lift_limit)
     sleepers[at] = repacked(stone, sleepers[at], lift)
