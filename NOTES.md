@@ -13,6 +13,7 @@
 4. Each sleeper is in at most one reported restriction, at the lowest speed that the table requires there. A sleeper that needs one is never left out.
 5. The load that an unsupported sleeper doesn't carry goes to its neighbors, and none of it is lost.
 6. A repair is never reported to last past the day when its stretch needs a restriction.
+7. Neither trains nor repairs change the ground's stiffness. Only a repair loosens the stone, and only trains firm it.
 
 ## Other rules
 - A defect of exactly a row's size counts, so a row of size 0 also restricts perfect track.

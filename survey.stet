@@ -34,10 +34,12 @@ pub data Sleeper {
 pub fn Sleeper.stone_level(self) -> Int { @height - @gap }
 
 // Whether traffic could have made `before` into `after`: neither the rail nor the stone has come
-// up, and nothing on a bridge has changed.
+// up, the stone is no looser, the ground is as it was, and nothing on a bridge has changed.
 pub spec fn has_only_sunk(before: Sleeper, after: Sleeper) -> Bool {
   after.height <= before.height
     and after.height - after.gap <= before.height - before.gap
+    and after.looseness <= before.looseness
+    and after.stiffness == before.stiffness
     and after.is_on_bridge == before.is_on_bridge
     and if before.is_on_bridge { after == before }
 }

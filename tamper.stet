@@ -15,13 +15,16 @@ pub data Repair {
 // A repair's stretch runs backward, or past the end of the track.
 pub data OffTrack { stretch: Stretch }
 
-// Whether a repair has kept to the rules at one sleeper, and has packed it if it may.
+// Whether a repair has kept to the rules at one sleeper, and has packed it if it may. A machine
+// neither firms the stone nor reaches the ground under it.
 spec fn is_repaired(before: Sleeper, after: Sleeper, repair: Repair, at: Int) -> Bool {
   if before.is_on_bridge or at < repair.stretch.start or at >= repair.stretch.end {
     after == before
   } else {
     before.height <= after.height <= before.height + repair.lift_limit
       and after.gap == 0
+      and after.looseness >= before.looseness
+      and after.stiffness == before.stiffness
       and not after.is_on_bridge
   }
 }

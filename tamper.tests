@@ -45,6 +45,13 @@ test "gaps are packed, and the stone is loosest where most was added" {
   expect [0, 1, 2, 10].map(at => after[at].looseness) == [0, 7_000, 1_000, 1_000 + 3_600]
 }
 
+test "a repair leaves the ground under the stone as it was, however soft or hard" {
+  var track = dipped_track(21, 10_000)
+  for at, stiffness in [1_000, 24_999, 10_000_000] { track[9 + at].stiffness = stiffness }
+  expect tamped(track, repair_of(0, 21)).map(sleeper => sleeper.stiffness)
+    == track.map(sleeper => sleeper.stiffness)
+}
+
 test "an empty stretch is no work" {
   (size, at) = each((0, 0), (3, 0), (3, 3))
   expect tamped(level_track(size), repair_of(at, at)) == level_track(size)
