@@ -1,9 +1,10 @@
 // Track and traffic that several modules' tests use.
 
 import math { pi }
+import ./design { Design }
 import ./survey { Depth, Height, Sleeper, Stretch }
 import ./tamper { Repair }
-import ./wheels { Train }
+import ./wheels { Train, peak_squeezes }
 
 pub const ordinary_ground = 60_000
 
@@ -29,4 +30,9 @@ pub fn dipped_track(size: Size, depth: Depth) -> List<Sleeper> {
 
 pub fn repair_of(start: Size, end: Size, lift_limit: Depth = 50_000) -> Repair {
   Repair { stretch: Stretch { start, end }, lift_limit, chord: 40 }
+}
+
+// Rolls a wheel along the whole track at once.
+pub fn all_squeezes(design: Design, train: Train, sleepers: [Sleeper]) -> List<F64> {
+  peak_squeezes(design, train, sleepers, Stretch { start: 0, end: sleepers.size })
 }

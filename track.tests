@@ -1,8 +1,7 @@
 import random
-import ./samples { dipped_track, express, freight, level_track, repair_of }
+import ./samples { all_squeezes, dipped_track, express, freight, level_track, repair_of }
 import ./settle { settlement_per_axle }
 import ./survey { twice_dip }
-import ./wheels { peak_squeezes }
 
 fn worn(survey: [Sleeper], train: Train, times: Size) -> List<Sleeper> {
   var track = Track(Design {}, survey)
@@ -87,7 +86,7 @@ fn rough_track(seed: u64) -> List<Sleeper> {
 fn plainly_worn(survey: [Sleeper], trains: [Train]) -> List<Sleeper> {
   var sleepers = copy survey, owed = List.filled(survey.size, 0.0)
   for train in trains {
-    for at, squeeze in peak_squeezes(Design {}, train, sleepers) {
+    for at, squeeze in all_squeezes(Design {}, train, sleepers) {
       owed[at] += F64(train.axles) * settlement_per_axle(Design {}.stone, sleepers[at], squeeze)
     }
 
@@ -153,4 +152,15 @@ test "any train on any track either runs or gives way" (
   var track = Track(design, survey)
   track.run(train, 2) catch e { expect e.sleeper < survey.size }
   for at, sleeper in track.sleepers { expect sleeper.height <= survey[at].height }
+}
+
+test "track that bears a train doesn't give way where a section's view of it is cut off" {
+  // The sections see up to sleeper 144, and from 111. Each took the gaps to go on past there.
+  first = each(110, 111, 142, 143)
+  var survey = level_track(160)
+  for at in first..first + 3 { survey[at].gap = 1_000_000 }
+  hammer = Train { ..express, axles: 1, unsprung_mass: 17_000, speed: 800 }
+  var track = Track(Design { step: 0 }, survey)
+  track.run(hammer, 1)
+  expect track.sleepers == plainly_worn(survey, [hammer])
 }

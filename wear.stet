@@ -105,13 +105,13 @@ fn has_moved(seen: [Sleeper], now: [Sleeper], step: Depth) -> Bool {
 }
 
 fn Section.find_rates(self, design: Design, train: Train) -> Rates {
-  squeezes = peak_squeezes(design, train, @seen) catch e {
+  own = Stretch { start: @stretch.start - @first, end: @stretch.end - @first }
+  squeezes = peak_squeezes(design, train, @seen, own) catch e {
     fail GaveWay { sleeper: @first + e.sleeper }
   }
 
-  each = List.filled_by(@stretch.end - @stretch.start, i => {
-    at = @stretch.start - @first + i
-    F64(train.axles) * settlement_per_axle(design.stone, @seen[at], squeezes[at])
+  each = List.filled_by(squeezes.size, i => {
+    F64(train.axles) * settlement_per_axle(design.stone, @seen[own.start + i], squeezes[i])
   })
 
   Rates { each, deepest: each.max() else panic("no section is empty") }

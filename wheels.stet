@@ -4,7 +4,7 @@
 import ./beam { Beam, Seat, reach, width }
 import ./design { Design, gravity }
 import ./limits { Speed }
-import ./survey { GaveWay, Sleeper }
+import ./survey { GaveWay, Sleeper, Stretch }
 
 // In kilograms, for a whole axle.
 pub type AxleMass = Int where 20 <= it <= 100_000
@@ -26,13 +26,25 @@ const breaking_force = 1e7
 // A sleeper's squeeze depends on no sleeper that's further away than this.
 pub const influence = 2 * reach + 1
 
-// Returns the furthest that the ground under each sleeper is pressed down as one wheel goes by.
-pub fn peak_squeezes(design: Design, train: Train, sleepers: [Sleeper]) -> List<F64> {
+// Returns the furthest that the ground under each sleeper of a stretch is pressed down as one wheel
+// goes by. `sleepers` may be cut off at `influence` from the stretch.
+pub fn peak_squeezes(
+  design: Design,
+  train: Train,
+  sleepers: [Sleeper],
+  stretch: Stretch,
+) -> List<F64> {
+  require stretch.start <= stretch.end <= sleepers.size
+
   if sleepers.is_empty() { return [] }
 
   seats = padded_seats(sleepers)
   var rail = Beam(design.bending()), peaks = List.filled(seats.size, 0.0)
-  for at, force in wheel_forces(design, train, sleepers, seats) {
+  forces = wheel_forces(design, train, sleepers, seats)
+
+  // A wheel that's further off doesn't press the stretch, and near a cut its force is wrong.
+  for at in max(stretch.start - reach, 0)..min(stretch.end + reach, sleepers.size) {
+    force = forces[at]
     if force > breaking_force { fail GaveWay { sleeper: at } }
     if force <= 0.0 { continue }  // The wheel has left the rail.
 
@@ -43,7 +55,7 @@ pub fn peak_squeezes(design: Design, train: Train, sleepers: [Sleeper]) -> List<
     }
   }
 
-  copy peaks[reach..reach + sleepers.size]
+  copy peaks[reach + stretch.start..reach + stretch.end]
 }
 
 // The track is taken to go on past each end as it is at that end.

@@ -1,4 +1,5 @@
-import ./samples { dipped_track, express, level_track, sleepers_at }
+import random
+import ./samples { all_squeezes, dipped_track, express, level_track, sleepers_at }
 
 fn forces(train: Train, sleepers: [Sleeper]) -> List<F64> {
   wheel_forces(Design {}, train, sleepers, padded_seats(sleepers))
@@ -11,7 +12,7 @@ test "a steady gradient is pressed evenly, right to its ends" {
   expect forces(express, slope).all(force => (force - standing_force).abs() < 0.01)
 
   // The middle one of three sleepers carries 45.6% of the wheel, at 60 newtons a micrometer.
-  expect peak_squeezes(Design {}, express, slope).all(squeeze => (squeeze - 633.4).abs() < 0.1)
+  expect all_squeezes(Design {}, express, slope).all(squeeze => (squeeze - 633.4).abs() < 0.1)
 }
 
 test "a wheel hits a dip harder, by its mass times the square of its speed" {
@@ -28,7 +29,7 @@ test "a gap that a survey of heights can't see is a dip to a wheel, and loads it
   track[20].gap = 5_000
   expect forces(express, track)[20] > standing_force + 1_000.0
 
-  squeezes = peak_squeezes(Design {}, express, track)
+  squeezes = all_squeezes(Design {}, express, track)
   expect squeezes[20] == 0.0
   expect squeezes[19] > 1.2 * squeezes[0] and squeezes[21] > 1.2 * squeezes[0]
 }
@@ -36,16 +37,16 @@ test "a gap that a survey of heights can't see is a dip to a wheel, and loads it
 test "a wheel that's thrown off a hump doesn't pull the ground up" {
   hump = sleepers_at([0, 0, 0, 30_000, 0, 0, 0])
   expect forces(express, hump)[3] < 0.0
-  expect peak_squeezes(Design {}, express, hump).all(squeeze => squeeze >= 0.0)
+  expect all_squeezes(Design {}, express, hump).all(squeeze => squeeze >= 0.0)
 }
 
 test "a cliff in the survey is more than a rail can take" {
   cliff = sleepers_at([0, 0, 0, 5_000_000, 5_000_000])
-  expect peak_squeezes(Design {}, express, cliff) fails GaveWay { sleeper: 2 }
+  expect all_squeezes(Design {}, express, cliff) fails GaveWay { sleeper: 2 }
 }
 
 test "the bottom of a dip is pressed hardest" {
-  squeezes = peak_squeezes(Design {}, express, dipped_track(41, 5_000))
+  squeezes = all_squeezes(Design {}, express, dipped_track(41, 5_000))
   expect squeezes.find_max_by(squeeze => squeeze) == 20
 }
 
@@ -56,5 +57,23 @@ test "the search ends when a stiff rail rests on a few sleepers among deep gaps"
   gaps = [902_679, 791_341, 514, 952_546, 571_479, 999_999, 1, 999_999, 161]
   track = List.filled_by(9, at => Sleeper { height: 0, stiffness: stiffness[at], gap: gaps[at] })
   train = Train { ..express, axle_load: 11_324 }
-  expect peak_squeezes(Design { spacing: 329, rigidity: 18_770 }, train, track)[6] > 0.0
+  expect all_squeezes(Design { spacing: 329, rigidity: 18_770 }, train, track)[6] > 0.0
+}
+
+test "a stretch is pressed the same when the track is cut off beyond its influence" (seed: u64) {
+  // Soft ground and deep gaps spread a wheel's load furthest.
+  var rng = random.new(seed)
+  design = Design { rigidity: 100 + rng.below(39_900) }
+  share_hanging = rng.float()
+  track = List.filled_by(2 * influence + 13, _ => Sleeper {
+    height: rng.below(2_000),
+    stiffness: 1_000 + rng.below(60_000),
+    gap: if rng.chance(share_hanging) { rng.below(30_000) } else { 0 },
+  })
+
+  whole = all_squeezes(design, express, track)
+  stretch = Stretch { start: influence, end: influence + 3 }
+  for i, squeeze in peak_squeezes(design, express, track[5..track.size - 5], stretch) {
+    expect (squeeze - whole[5 + influence + i]).abs() < 0.01
+  }
 }
