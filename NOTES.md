@@ -14,6 +14,7 @@
 5. The load that an unsupported sleeper doesn't carry goes to its neighbors, and none of it is lost.
 6. A repair is never reported to last past the day when its stretch needs a restriction.
 7. Neither trains nor repairs change the ground's stiffness. Only a repair loosens the stone, and only trains firm it.
+8. Trains wear the track as it is, to within `design.step`, and never as it was before it settled or was repaired.
 
 ## Other rules
 - A defect of exactly a row's size counts, so a row of size 0 also restricts perfect track.

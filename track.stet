@@ -18,6 +18,9 @@ pub type Track {
   // The most that any sleeper can have settled since the profile last did.
   gathered: F64 = 0.0,
 }
+  // Trains wear the track as it is now, and not as it was before it settled or was repaired.
+  claim @wear.is_fresh(@sleepers, @design.step)
+  claim @wear.remembers_truly(@design)
 
 export fn Track.new(design: Design, survey: [Sleeper]) -> Track {
   claim result.sleepers == survey
@@ -44,6 +47,8 @@ export fn Track.run(edit self, train: Train, times: Size) fails GaveWay {
   claim have_only_sunk(old @sleepers, @sleepers)
 
   for _ in 0..times {
+    invariant @wear.remembers_truly(@design)
+
     @gathered += @wear.count(@design, train)
     if @gathered >= F64(@design.step) or @wear.is_full() { @settle() }
   }

@@ -64,6 +64,15 @@ test "a repaired dip comes back where it was, quickly at first" {
   expect 1_000 < early < twice_dip(track.sleepers, 20, 15) / 2 < early * 3 / 2
 }
 
+test "the first train after a repair runs on the loose stone that it left" {
+  // Firm stone would settle 0.0383 micrometers. A millimeter of looseness makes that 21 times more.
+  var track = Track(Design { step: 0 }, level_track(20))
+  track.run(express, 1)
+  track.repair(repair_of(0, 20))
+  track.run(Train { ..express, axles: 4_000 }, 1)
+  expect track.sleepers.all(one => one.height == -80 and one.looseness == 920)
+}
+
 test "a repair that's off the track, or backward, is refused" {
   var track = Track(Design {}, level_track(10))
   repair = each(repair_of(5, 11), repair_of(6, 5), repair_of(11, 11))

@@ -31,7 +31,36 @@ type Section {
 // How far a train settles each sleeper of a section, and the most that it settles any.
 data Rates { each: List<F64>, deepest: F64 }
 
+// Whether none of a sleeper's lengths differs by more than `step`. Its other fields never change.
+spec fn is_alike(seen: Sleeper, now: Sleeper, step: Depth) -> Bool {
+  -step <= now.height - seen.height <= step
+    and -step <= now.gap - seen.gap <= step
+    and -step <= now.looseness - seen.looseness <= step
+}
+
+// Whether every section has seen the track as it is now, to within `step`.
+pub spec fn Wear.is_fresh(self, sleepers: [Sleeper], step: Depth) -> Bool {
+  every section in @sections {
+    section.first + section.seen.size <= sleepers.size and every at in 0..section.seen.size {
+      is_alike(section.seen[at], sleepers[section.first + at], step)
+    }
+  }
+}
+
+// Whether all that the sections remember of a train is what it does to the track that they've seen.
+pub spec fn Wear.remembers_truly(self, design: Design) -> Bool {
+  every section in @sections {
+    every train, rates in section.rates {
+      if find_rates(design, train, section.stretch, section.first, section.seen) returns found {
+        identical(rates, found)
+      }
+    }
+  }
+}
+
 pub fn Wear.new(sleepers: [Sleeper]) -> Wear {
+  claim result.is_fresh(sleepers, 0)
+
   var sections = List<Section>()
   for start in 0..sleepers.size by section_size {
     end = min(start + section_size, sleepers.size)
@@ -45,6 +74,8 @@ pub fn Wear.new(sleepers: [Sleeper]) -> Wear {
 
 // Counts one train, and returns the most that it settles any sleeper, in micrometers.
 pub fn Wear.count(edit self, design: Design, train: Train) -> F64 {
+  claim if (old self).remembers_truly(design) { @remembers_truly(design) }
+
   if edit @passed.get(train) is some(tally) {
     tally.times += 1
     return tally.deepest
@@ -52,7 +83,10 @@ pub fn Wear.count(edit self, design: Design, train: Train) -> F64 {
 
   var deepest = 0.0
   for edit section in @sections {
-    if not section.rates.has(train) { section.rates[train] = section.find_rates(design, train) }
+    if not section.rates.has(train) {
+      section.rates[train] = find_rates(design, train, section.stretch, section.first, section.seen)
+    }
+
     deepest = max(deepest, section.rates[train].deepest)
   }
 
@@ -80,6 +114,7 @@ pub fn Wear.collect(edit self, edit owed: [F64]) {
 // Forgets the rates of each section that has moved by more than `step` since they were found.
 pub fn Wear.notice(edit self, sleepers: [Sleeper], step: Depth) {
   require @passed.is_empty()
+  claim @is_fresh(sleepers, step)
 
   for edit section in @sections {
     now = sleepers[section.first..section.first + section.seen.size]
@@ -92,6 +127,7 @@ pub fn Wear.notice(edit self, sleepers: [Sleeper], step: Depth) {
 
 fn has_moved(seen: [Sleeper], now: [Sleeper], step: Depth) -> Bool {
   require seen.size == now.size
+  claim result == not every at in 0..seen.size { is_alike(seen[at], now[at], step) }
 
   for at, before in seen {
     if (now[at].height - before.height).abs() > step
@@ -104,14 +140,20 @@ fn has_moved(seen: [Sleeper], now: [Sleeper], step: Depth) -> Bool {
   false
 }
 
-fn Section.find_rates(self, design: Design, train: Train) -> Rates {
-  own = Stretch { start: @stretch.start - @first, end: @stretch.end - @first }
-  squeezes = peak_squeezes(design, train, @seen, own) catch e {
-    fail GaveWay { sleeper: @first + e.sleeper }
+fn find_rates(
+  design: Design,
+  train: Train,
+  stretch: Stretch,
+  first: Size,
+  seen: [Sleeper],
+) -> Rates {
+  own = Stretch { start: stretch.start - first, end: stretch.end - first }
+  squeezes = peak_squeezes(design, train, seen, own) catch e {
+    fail GaveWay { sleeper: first + e.sleeper }
   }
 
   each = List.filled_by(squeezes.size, i => {
-    F64(train.axles) * settlement_per_axle(design.stone, @seen[own.start + i], squeezes[i])
+    F64(train.axles) * settlement_per_axle(design.stone, seen[own.start + i], squeezes[i])
   })
 
   Rates { each, deepest: each.max() else panic("no section is empty") }

@@ -1,0 +1,56 @@
+import ./samples { express, level_track }
+
+// Returns what one express does to each sleeper.
+fn owed_for_a_train(edit wear: Wear, size: Size) -> List<F64> {
+  var owed = List.filled(size, 0.0)
+  _ = wear.count(Design {}, express)
+  wear.collect(edit owed)
+  owed
+}
+
+type Length = height | gap | looseness
+
+fn moved(take sleepers: List<Sleeper>, at: Size, length: Length, by: Int) -> List<Sleeper> {
+  match length {
+    :height => sleepers[at].height += by
+    :gap => sleepers[at].gap += by
+    :looseness => sleepers[at].looseness += by
+  }
+
+  sleepers
+}
+
+test "a train is worked out afresh once any length has moved either way by more than a step" {
+  // The second section starts at sleeper 128, and feels a change of height or gap just before it.
+  (at, length, sign) = (each(0, 127, 139), each(Length.all), each(1, -1))
+  survey = level_track(140).map(sleeper => Sleeper { ..sleeper, gap: 100, looseness: 100 })
+  var wear = Wear(survey)
+  at_first = owed_for_a_train(edit wear, 140)
+
+  wear.notice(moved(survey, at, length, sign * 50), 50)
+  expect owed_for_a_train(edit wear, 140) == at_first
+
+  now = moved(survey, at, length, sign * 51)
+  var fresh = Wear(now)
+  wear.notice(now, 50)
+  found = owed_for_a_train(edit wear, 140)
+  expect found != at_first
+  for i, owed in owed_for_a_train(edit fresh, 140) { expect (found[i] - owed).abs() < 1e-9 }
+}
+
+test "a count returns the most that the train settles any sleeper, in whichever section" {
+  var survey = level_track(300)
+  survey[each(5, 150, 295)].looseness = 2_000
+  var wear = Wear(survey)
+  deepest = owed_for_a_train(edit wear, 300).max()
+  for _ in 0..2 { expect wear.count(Design {}, express) == deepest }
+}
+
+test "what's remembered stays bounded when every train has a weight of its own" {
+  var wear = Wear(level_track(1)), owed: List<F64> = [0.0]
+  for i in 0..3 * max_kinds {
+    _ = wear.count(Design {}, Train { ..express, axle_load: 17_000 + i })
+    if wear.is_full() { wear.collect(edit owed) }
+    expect wear.passed.size < max_kinds and wear.sections[0].rates.size <= 2 * max_kinds
+  }
+}
