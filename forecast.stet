@@ -1,6 +1,6 @@
 // Follows a plan of traffic and repairs day by day, and finds how long each repair lasts.
 
-import ./limits { Limit, Restriction, find_restrictions, is_clear, is_unrestricted }
+import ./limits { Limit, Restriction, are_needed, find_restrictions, is_clear, is_unrestricted }
 import ./survey { Sleeper }
 import ./tamper { OffTrack, Repair }
 import ./track { Track }
@@ -76,6 +76,11 @@ export fn forecast(start: Track, plan: Plan) -> Forecast fails Problem {
   // A repair is never said to last to a day when a report shows that it needs a restriction.
   claim if succeeds { are_borne_out(result.lives, result.reports, plan) }
 
+  // Each report's restrictions are those that the whole table requires of its own profile.
+  claim if succeeds {
+    every one in result.reports { are_needed(one.restrictions, one.profile, plan.limits) }
+  }
+
   for visit in plan.visits {
     visit.repair.check_fits(start.sleepers.size) catch e { fail :off_track(e) }
   }
@@ -86,6 +91,7 @@ export fn forecast(start: Track, plan: Plan) -> Forecast fails Problem {
     // A life only ever grows by the day just ended, so no earlier report can come to fall in it.
     invariant are_counted_to(day, lives, plan.visits) and are_borne_out(lives, reports, plan)
     invariant every one in reports { one.days <= day }
+    invariant every one in reports { are_needed(one.restrictions, one.profile, plan.limits) }
 
     if plan.visits.any(visit => visit.day == day) {
       make_visits(plan.visits, day, edit track)

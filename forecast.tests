@@ -81,6 +81,21 @@ test "reports come as often as asked, and once at the end" {
   expect found.reports.all(one => one.restrictions.size == 1)
 }
 
+test "a report gives each sleeper the lowest speed of the whole table" {
+  var survey = sleepers_at([0, -6_000, 0, 0, -12_000, 0, 0, 0])
+  survey[7].gap = 2_000
+  limits: List<Limit> = [
+    Limit { defect: :dip(1), size: 5_000, speed: 80 },
+    Limit { defect: :dip(1), size: 10_000, speed: 30 },
+    Limit { defect: :gap, size: 2_000, speed: 60 },
+  ]
+
+  plan = Plan { days: each(0, 1), services: [], visits: [], limits }
+  found = forecast(Track(Design {}, survey), plan).reports[0].restrictions
+  expect found.map(one => (one.stretch.start, one.stretch.end, one.speed))
+    == [(1, 2, 80), (4, 5, 30), (7, 8, 60)]
+}
+
 test "any seven days have a week's trains, evenly spread" (per_week: Size, first: u32) {
   service = Service { train: express, per_week }
   counts = List.filled_by(7, i => service.trains_on(Int(first) + i))

@@ -58,6 +58,13 @@ spec fn are_apart(found: [Restriction], end: Int) -> Bool {
   }
 }
 
+// Whether any two restrictions that touch have different speeds.
+spec fn are_joined(found: [Restriction]) -> Bool {
+  every i in 1..found.size {
+    if found[i - 1].stretch.end == found[i].stretch.start { found[i - 1].speed != found[i].speed }
+  }
+}
+
 fn Limit.applies(self, sleepers: [Sleeper], at: Size) -> Bool {
   require at < sleepers.size
   claim result == is_breached(self, sleepers, at)
@@ -99,14 +106,25 @@ pub fn is_clear(sleepers: [Sleeper], limits: [Limit], stretch: Stretch) -> Bool 
   true
 }
 
+// Whether `found` is the one right list of restrictions for a profile.
+pub spec fn are_needed(found: [Restriction], sleepers: [Sleeper], limits: [Limit]) -> Bool {
+  are_apart(found, sleepers.size)
+    and are_joined(found)
+    and (every one in found {
+      every at in one.stretch.start..one.stretch.end {
+        is_required(one.speed, sleepers, limits, at)
+      }
+    })
+    and every at in 0..sleepers.size {
+      is_required(none, sleepers, limits, at) or any one in found { one.stretch.has(at) }
+    }
+}
+
 // Returns the restrictions that a profile needs, in order along the track. Each is as long as it
 // can be, so two that touch have different speeds.
 export fn find_restrictions(sleepers: [Sleeper], limits: [Limit]) -> List<Restriction> {
   // Each sleeper is in at most one restriction, at the lowest speed that the table requires there.
-  claim are_apart(result, sleepers.size)
-  claim every one in result {
-    every at in one.stretch.start..one.stretch.end { is_required(one.speed, sleepers, limits, at) }
-  }
+  claim are_needed(result, sleepers, limits)
 
   // No train is let over a defect faster than any row allows.
   claim every at in 0..sleepers.size {
@@ -138,9 +156,15 @@ spec fn are_runs(found: [Restriction], speeds: [Speed?], end: Int) -> Bool {
 // Makes one restriction of each run of sleepers that need the same speed.
 fn join_runs(speeds: [Speed?]) -> List<Restriction> {
   claim are_runs(result, speeds, speeds.size)
+  claim are_joined(result)
 
   var found = List<Restriction>(), start = 0
   while start < speeds.size {
+    invariant are_joined(found)
+    invariant if found.last() is some(last) and last.stretch.end == start < speeds.size {
+      speeds[start] != last.speed
+    }
+
     var end = start + 1
     while end < speeds.size and speeds[end] == speeds[start] { end += 1 }
 
