@@ -1,7 +1,9 @@
 // Follows a plan of traffic and repairs day by day, and finds how long each repair lasts.
 
+part forecast_rules
+
 import ./limits { Limit, Restriction, are_needed, find_restrictions, is_clear, is_unrestricted }
-import ./survey { Sleeper }
+import ./survey { Sleeper, has_only_sunk, have_only_sunk }
 import ./tamper { OffTrack, Repair }
 import ./track { Track }
 import ./wheels { Train }
@@ -81,6 +83,9 @@ export fn forecast(start: Track, plan: Plan) -> Forecast fails Problem {
     every one in result.reports { are_needed(one.restrictions, one.profile, plan.limits) }
   }
 
+  // A bridge never moves, and nothing rises except by a visit and within its lift limit.
+  claim if succeeds { follow_on(start.sleepers, result.reports, plan.visits) }
+
   for visit in plan.visits {
     visit.repair.check_fits(start.sleepers.size) catch e { fail :off_track(e) }
   }
@@ -92,7 +97,13 @@ export fn forecast(start: Track, plan: Plan) -> Forecast fails Problem {
     invariant are_counted_to(day, lives, plan.visits) and are_borne_out(lives, reports, plan)
     invariant every one in reports { one.days <= day }
     invariant every one in reports { are_needed(one.restrictions, one.profile, plan.limits) }
+    invariant follow_on(start.sleepers, reports, plan.visits)
+    invariant could_follow(start.sleepers, track.sleepers, plan.visits, 0, day)
+    invariant every one in reports {
+      could_follow(one.profile, track.sleepers, plan.visits, one.days, day)
+    }
 
+    spec dawn = track.sleepers
     if plan.visits.any(visit => visit.day == day) {
       make_visits(plan.visits, day, edit track)
       judge_morning(plan, day, track.sleepers, edit lives)
@@ -100,6 +111,14 @@ export fn forecast(start: Track, plan: Plan) -> Forecast fails Problem {
 
     run_trains(plan.services, day, edit track) catch e {
       fail :gave_way(Collapse { day, sleeper: e.sleeper })
+    }
+
+    prove could_follow(dawn, track.sleepers, plan.visits, day, day + 1)
+    proof follows_a_day_more(start.sleepers, dawn, track.sleepers, plan.visits, 0, day)
+    prove every one in reports {
+      could_follow(one.profile, track.sleepers, plan.visits, one.days, day + 1)
+    } by {
+      follows_a_day_more(one.profile, dawn, track.sleepers, plan.visits, one.days, day)
     }
 
     judge_evening(plan, track.sleepers, edit lives)
@@ -119,7 +138,11 @@ fn report(days: Size, profile: [Sleeper], limits: [Limit]) -> Report {
 }
 
 fn make_visits(visits: [Visit], day: Size, edit track: Track) {
-  for visit in visits {
+  claim could_follow(old track.sleepers, track.sleepers, visits, day, day + 1)
+
+  for i, visit in visits {
+    invariant could_follow(old track.sleepers, track.sleepers, visits[..i], day, day + 1)
+
     if visit.day == day {
       track.repair(visit.repair) catch _ { panic("the plan was checked") }
     }
@@ -132,6 +155,8 @@ fn Service.trains_on(self, day: Size) -> Size {
 }
 
 fn run_trains(services: [Service], day: Size, edit track: Track) {
+  claim have_only_sunk(old track.sleepers, track.sleepers)
+
   for service in services { track.run(service.train, service.trains_on(day)) }
 }
 
