@@ -3,7 +3,7 @@
 part forecast_rules
 
 import ./limits { Limit, Restriction, are_needed, find_restrictions, is_clear, is_unrestricted }
-import ./survey { Sleeper, has_only_sunk, have_only_sunk }
+import ./survey { Sleeper, Stretch, has_only_sunk, have_only_sunk }
 import ./tamper { OffTrack, Repair }
 import ./track { Track }
 import ./wheels { Train }
@@ -51,32 +51,14 @@ pub data Collapse { day: Size, sleeper: Size }
 
 pub type Problem = off_track(OffTrack) | gave_way(Collapse)
 
-// Whether each repair's stretch needs no restriction in any report that falls within its life.
-spec fn are_borne_out(lives: [Life], reports: [Report], plan: Plan) -> Bool {
-  lives.size == plan.visits.size and every i in 0..lives.size {
-    every one in reports {
-      if 0 < one.days - plan.visits[i].day <= lives[i].days {
-        is_unrestricted(one.profile, plan.limits, plan.visits[i].repair.stretch)
-      }
-    }
-  }
-}
-
-// Whether the repairs that still hold have been counted up to `day`, and none has been past it.
-spec fn are_counted_to(day: Int, lives: [Life], visits: [Visit]) -> Bool {
-  lives.size == visits.size and every i in 0..lives.size {
-    if lives[i].ending is :holding {
-      visits[i].day + lives[i].days == day
-    } else {
-      lives[i].days == 0 or visits[i].day + lives[i].days <= day
-    }
-  }
-}
-
 // Works out what a plan would do to the track, which is itself left as it is.
 export fn forecast(start: Track, plan: Plan) -> Forecast fails Problem {
   // A repair is never said to last to a day when a report shows that it needs a restriction.
   claim if succeeds { are_borne_out(result.lives, result.reports, plan) }
+
+  // Nor to any other day when it needs one, however seldom reports are made.
+  claim if succeeds { last_as_said(result.lives, start, plan) }
+  claim if succeeds { show_the_track(result.reports, start, plan) }
 
   // Each report's restrictions are those that the whole table requires of its own profile.
   claim if succeeds {
@@ -97,6 +79,14 @@ export fn forecast(start: Track, plan: Plan) -> Forecast fails Problem {
     invariant are_counted_to(day, lives, plan.visits) and are_borne_out(lives, reports, plan)
     invariant every one in reports { one.days <= day }
     invariant every one in reports { are_needed(one.restrictions, one.profile, plan.limits) }
+    invariant track_after(start, plan, day) is some(now) and identical(now, track)
+    invariant last_as_said(lives, start, plan) and show_the_track(reports, start, plan)
+    invariant every i, visit in plan.visits {
+      if lives[i].ending is :holding {
+        is_unrestricted(track.sleepers, plan.limits, visit.repair.stretch)
+      }
+    }
+
     invariant follow_on(start.sleepers, reports, plan.visits)
     invariant could_follow(start.sleepers, track.sleepers, plan.visits, 0, day)
     invariant every one in reports {
@@ -104,15 +94,24 @@ export fn forecast(start: Track, plan: Plan) -> Forecast fails Problem {
     }
 
     spec dawn = track.sleepers
+    spec at_dawn = track
+    make_visits(plan.visits, day, edit track)
     if plan.visits.any(visit => visit.day == day) {
-      make_visits(plan.visits, day, edit track)
       judge_morning(plan, day, track.sleepers, edit lives)
+    }
+
+    spec morning = track
+    prove after_visits(at_dawn, plan.visits, day) is some(same) and identical(same, track)
+    prove every i, visit in plan.visits {
+      if lives[i].ending is :holding { is_good_morning(start, plan, visit.repair.stretch, day) }
     }
 
     run_trains(plan.services, day, edit track) catch e {
       fail :gave_way(Collapse { day, sleeper: e.sleeper })
     }
 
+    prove after_trains(morning, plan.services, day) is some(same) and identical(same, track)
+    prove track_after(start, plan, day + 1) is some(same) and identical(same, track)
     prove could_follow(dawn, track.sleepers, plan.visits, day, day + 1)
     proof follows_a_day_more(start.sleepers, dawn, track.sleepers, plan.visits, 0, day)
     prove every one in reports {
@@ -139,6 +138,7 @@ fn report(days: Size, profile: [Sleeper], limits: [Limit]) -> Report {
 
 fn make_visits(visits: [Visit], day: Size, edit track: Track) {
   claim could_follow(old track.sleepers, track.sleepers, visits, day, day + 1)
+  claim if every visit in visits { visit.day != day } { identical(track, old track) }
 
   for i, visit in visits {
     invariant could_follow(old track.sleepers, track.sleepers, visits[..i], day, day + 1)
@@ -178,6 +178,9 @@ fn judge_morning(plan: Plan, day: Size, sleepers: [Sleeper], edit lives: [Life])
   proved require are_counted_to(day, lives, plan.visits)
   claim are_counted_to(day, lives, plan.visits)
   claim every k in 0..lives.size { lives[k].days <= (old lives)[k].days }
+  claim every k, one in plan.visits {
+    if lives[k].ending is :holding { is_unrestricted(sleepers, plan.limits, one.repair.stretch) }
+  }
 
   worked = sleepers_worked(plan.visits, day, sleepers.size)
   for i, visit in plan.visits {

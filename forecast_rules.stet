@@ -41,6 +41,81 @@ spec fn follow_on(start: [Sleeper], reports: [Report], visits: [Visit]) -> Bool 
   }
 }
 
+// A claim can't edit a track, so these two take a day's steps on a copy.
+fn after_visits(track: Track, visits: [Visit], day: Size) -> Track? {
+  var next = copy track
+  make_visits(visits, day, edit next)
+  next
+}
+
+fn after_trains(track: Track, services: [Service], day: Size) -> Track? {
+  var next = copy track
+  run_trains(services, day, edit next) catch _ { return none }
+  next
+}
+
+// The track after that many whole days of the plan, whether or not it's reported.
+spec fn track_after(start: Track, plan: Plan, days: Size) -> Track? {
+  if days == 0 { return start }
+
+  morning = try after_visits(try track_after(start, plan, days - 1), plan.visits, days - 1)
+  after_trains(morning, plan.services, days - 1)
+}
+
+// Whether a stretch needs no restriction when a day's machines have left.
+spec fn is_good_morning(start: Track, plan: Plan, stretch: Stretch, day: Size) -> Bool {
+  track_after(start, plan, day) is some(dawn)
+    and after_visits(dawn, plan.visits, day) is some(morning)
+    and is_unrestricted(morning.sleepers, plan.limits, stretch)
+}
+
+// Whether it needs none after that many whole days.
+spec fn is_good_after(start: Track, plan: Plan, stretch: Stretch, days: Size) -> Bool {
+  track_after(start, plan, days) is some(evening)
+    and is_unrestricted(evening.sleepers, plan.limits, stretch)
+}
+
+// Whether each repair's stretch needs no restriction on any day of its life, either before that
+// day's trains or after them.
+spec fn last_as_said(lives: [Life], start: Track, plan: Plan) -> Bool {
+  lives.size == plan.visits.size and every i, visit in plan.visits {
+    every day in visit.day..visit.day + lives[i].days {
+      day < plan.days
+        and is_good_morning(start, plan, visit.repair.stretch, day)
+        and is_good_after(start, plan, visit.repair.stretch, day + 1)
+    }
+  }
+}
+
+// Whether each report shows the track as it is after that report's days.
+spec fn show_the_track(reports: [Report], start: Track, plan: Plan) -> Bool {
+  every one in reports {
+    track_after(start, plan, one.days) is some(then) and then.sleepers == one.profile
+  }
+}
+
+// Whether each repair's stretch needs no restriction in any report that falls within its life.
+spec fn are_borne_out(lives: [Life], reports: [Report], plan: Plan) -> Bool {
+  lives.size == plan.visits.size and every i in 0..lives.size {
+    every one in reports {
+      if 0 < one.days - plan.visits[i].day <= lives[i].days {
+        is_unrestricted(one.profile, plan.limits, plan.visits[i].repair.stretch)
+      }
+    }
+  }
+}
+
+// Whether the repairs that still hold have been counted up to `day`, and none has been past it.
+spec fn are_counted_to(day: Int, lives: [Life], visits: [Visit]) -> Bool {
+  lives.size == visits.size and every i in 0..lives.size {
+    if lives[i].ending is :holding {
+      visits[i].day + lives[i].days == day
+    } else {
+      lives[i].days == 0 or visits[i].day + lives[i].days <= day
+    }
+  }
+}
+
 proof fn lifts_add_up(visits: [Visit], at: Int, from: Int, day: Int) {
   require from <= day
   claim allowed_lift(visits, at, from, day + 1)
