@@ -58,6 +58,9 @@ export fn forecast(start: Track, plan: Plan) -> Forecast fails Problem {
 
   // Nor to any other day when it needs one, however seldom reports are made.
   claim if succeeds { last_as_said(result.lives, start, plan) }
+
+  // No life is cut short: each ends on the day, and for the reason, that it gives.
+  claim if succeeds { are_explained(result.lives, start, plan, plan.days) }
   claim if succeeds { show_the_track(result.reports, start, plan) }
 
   // Each report's restrictions are those that the whole table requires of its own profile.
@@ -87,6 +90,7 @@ export fn forecast(start: Track, plan: Plan) -> Forecast fails Problem {
       }
     }
 
+    invariant are_explained(lives, start, plan, day)
     invariant follow_on(start.sleepers, reports, plan.visits)
     invariant could_follow(start.sleepers, track.sleepers, plan.visits, 0, day)
     invariant every one in reports {
@@ -162,6 +166,8 @@ fn run_trains(services: [Service], day: Size, edit track: Track) {
 
 // Returns, for each sleeper, whether one of the day's visits covers it.
 fn sleepers_worked(visits: [Visit], day: Size, track_size: Size) -> List<Bool> {
+  claim result.size == track_size and marks_work(result, visits, day)
+
   var worked = List.filled(track_size, false)
   for visit in visits {
     if visit.day == day {
@@ -175,35 +181,31 @@ fn sleepers_worked(visits: [Visit], day: Size, track_size: Size) -> List<Bool> {
 // Starts the lives of the day's repairs, and ends those that they've disturbed.
 fn judge_morning(plan: Plan, day: Size, sleepers: [Sleeper], edit lives: [Life]) {
   require lives.size == plan.visits.size
-  proved require are_counted_to(day, lives, plan.visits)
-  claim are_counted_to(day, lives, plan.visits)
-  claim every k in 0..lives.size { lives[k].days <= (old lives)[k].days }
   claim every k, one in plan.visits {
-    if lives[k].ending is :holding { is_unrestricted(sleepers, plan.limits, one.repair.stretch) }
+    is_judged((old lives)[k], lives[k], one, plan, day, sleepers)
   }
 
   worked = sleepers_worked(plan.visits, day, sleepers.size)
   for i, visit in plan.visits {
+    invariant every k in 0..i {
+      is_judged((old lives)[k], lives[k], plan.visits[k], plan, day, sleepers)
+    }
+
+    invariant every k in i..lives.size { lives[k] == (old lives)[k] }
+
     stretch = visit.repair.stretch
     if visit.day == day {
       has_worked = is_clear(sleepers, plan.limits, stretch)
       lives[i] = Life { days: 0, ending: if has_worked { :holding } else { :ineffective } }
     } else if lives[i].ending is :holding {
-      if worked[stretch.start..stretch.end].has(true) {
+      is_reworked = worked[stretch.start..stretch.end].has(true)
+      proof marks_show_work(worked, plan.visits, stretch, day)
+      if is_reworked {
         lives[i].ending = :reworked
       } else if not is_clear(sleepers, plan.limits, stretch) {
         lives[i].ending = :restricted
       }
     }
-  }
-}
-
-// Whether a life has gained a day just if it was holding and its stretch is still good.
-spec fn is_aged(before: Life, after: Life, is_good: Bool) -> Bool {
-  if before.ending is :holding and is_good {
-    after.ending is :holding and after.days == before.days + 1
-  } else {
-    after.ending is not :holding and after.days == before.days
   }
 }
 

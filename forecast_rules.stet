@@ -87,6 +87,46 @@ spec fn last_as_said(lives: [Life], start: Track, plan: Plan) -> Bool {
   }
 }
 
+spec fn share_a_sleeper(one: Stretch, other: Stretch) -> Bool {
+  max(one.start, other.start) < min(one.end, other.end)
+}
+
+// Whether one of a day's visits works on some of a stretch.
+spec fn is_worked(visits: [Visit], stretch: Stretch, day: Int) -> Bool {
+  any visit in visits {
+    visit.day == day and share_a_sleeper(visit.repair.stretch, stretch)
+  }
+}
+
+// Whether a life's ending is what really happened on the day after it, in a plan followed for
+// `days`.
+spec fn is_explained(life: Life, visit: Visit, start: Track, plan: Plan, days: Int) -> Bool {
+  stretch = visit.repair.stretch
+  end = visit.day + life.days
+  (every day in visit.day + 1..end { not is_worked(plan.visits, stretch, day) })
+    and match life.ending {
+      :not_made => life.days == 0 and visit.day >= days
+      :holding => life.days > 0 and end == days
+      :ineffective =>
+        life.days == 0 and end < days and not is_good_morning(start, plan, stretch, end)
+      :reworked => life.days > 0 and end < days and is_worked(plan.visits, stretch, end)
+      :restricted => end < days
+        and if life.days == 0 {
+          is_good_morning(start, plan, stretch, end)
+            and not is_good_after(start, plan, stretch, end + 1)
+        } else {
+          not is_worked(plan.visits, stretch, end)
+            and not (is_good_morning(start, plan, stretch, end)
+              and is_good_after(start, plan, stretch, end + 1))
+        }
+    }
+}
+
+spec fn are_explained(lives: [Life], start: Track, plan: Plan, days: Int) -> Bool {
+  lives.size == plan.visits.size
+    and every i, visit in plan.visits { is_explained(lives[i], visit, start, plan, days) }
+}
+
 // Whether each report shows the track as it is after that report's days.
 spec fn show_the_track(reports: [Report], start: Track, plan: Plan) -> Bool {
   every one in reports {
@@ -113,6 +153,61 @@ spec fn are_counted_to(day: Int, lives: [Life], visits: [Visit]) -> Bool {
     } else {
       lives[i].days == 0 or visits[i].day + lives[i].days <= day
     }
+  }
+}
+
+// Whether a visit's life is as it should be when a day's machines have left.
+spec fn is_judged(
+  before: Life,
+  after: Life,
+  visit: Visit,
+  plan: Plan,
+  day: Int,
+  sleepers: [Sleeper],
+) -> Bool {
+  is_good = is_unrestricted(sleepers, plan.limits, visit.repair.stretch)
+  if visit.day == day {
+    after.days == 0
+      and if is_good { after.ending is :holding } else { after.ending is :ineffective }
+  } else if before.ending is :holding and is_worked(plan.visits, visit.repair.stretch, day) {
+    after.days == before.days and after.ending is :reworked
+  } else if before.ending is :holding and not is_good {
+    after.days == before.days and after.ending is :restricted
+  } else {
+    after == before
+  }
+}
+
+// Whether a life has gained a day just if it was holding and its stretch is still good.
+spec fn is_aged(before: Life, after: Life, is_good: Bool) -> Bool {
+  if before.ending is :holding and is_good {
+    after.ending is :holding and after.days == before.days + 1
+  } else if before.ending is :holding {
+    after.ending is :restricted and after.days == before.days
+  } else {
+    after == before
+  }
+}
+
+// Whether `worked` marks just the sleepers that a day's visits work on.
+spec fn marks_work(worked: [Bool], visits: [Visit], day: Int) -> Bool {
+  every at in 0..worked.size {
+    worked[at] == any visit in visits { visit.works_on(at, day, day + 1) }
+  }
+}
+
+proof fn marks_show_work(worked: [Bool], visits: [Visit], stretch: Stretch, day: Int) {
+  require marks_work(worked, visits, day), stretch.start <= stretch.end <= worked.size
+  claim worked[stretch.start..stretch.end].has(true) == is_worked(visits, stretch, day)
+
+  prove every visit in visits {
+    if visit.day == day and share_a_sleeper(visit.repair.stretch, stretch) {
+      worked[stretch.start..stretch.end].has(true)
+    }
+  } by {
+    shared = max(visit.repair.stretch.start, stretch.start)
+    prove visit.works_on(shared, day, day + 1)
+    prove worked[stretch.start..stretch.end][shared - stretch.start]
   }
 }
 
