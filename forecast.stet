@@ -61,6 +61,9 @@ export fn forecast(start: Track, plan: Plan) -> Forecast fails Problem {
 
   // No life is cut short: each ends on the day, and for the reason, that it gives.
   claim if succeeds { are_explained(result.lives, start, plan, plan.days) }
+
+  // Reports come on just the days that were asked for, and show the track as it was then.
+  claim if succeeds { are_as_asked(result.reports, plan, 0, plan.days) }
   claim if succeeds { show_the_track(result.reports, start, plan) }
 
   // Each report's restrictions are those that the whole table requires of its own profile.
@@ -70,6 +73,11 @@ export fn forecast(start: Track, plan: Plan) -> Forecast fails Problem {
 
   // A bridge never moves, and nothing rises except by a visit and within its lift limit.
   claim if succeeds { follow_on(start.sleepers, result.reports, plan.visits) }
+
+  // A plan is refused only for a visit that's off the track, or on the day that the track gives
+  // way.
+  claim (fails :off_track(_)) == not are_on_track(plan.visits, start.sleepers.size)
+  claim if fails :gave_way(collapse) { gives_way_on(collapse.day, start, plan) }
 
   for visit in plan.visits {
     visit.repair.check_fits(start.sleepers.size) catch e { fail :off_track(e) }
@@ -91,6 +99,7 @@ export fn forecast(start: Track, plan: Plan) -> Forecast fails Problem {
     }
 
     invariant are_explained(lives, start, plan, day)
+    invariant are_as_asked(reports, plan, 1, day)
     invariant follow_on(start.sleepers, reports, plan.visits)
     invariant could_follow(start.sleepers, track.sleepers, plan.visits, 0, day)
     invariant every one in reports {

@@ -127,11 +127,41 @@ spec fn are_explained(lives: [Life], start: Track, plan: Plan, days: Int) -> Boo
     and every i, visit in plan.visits { is_explained(lives[i], visit, start, plan, days) }
 }
 
+spec fn is_report_due(plan: Plan, days: Int) -> Bool {
+  days == plan.days
+    or (0 < days < plan.days and plan.report_every > 0 and days % plan.report_every == 0)
+}
+
+// Whether there's one report, in order, for each day from `first` to `last` that's due one.
+spec fn are_as_asked(reports: [Report], plan: Plan, first: Int, last: Int) -> Bool {
+  (every i in 1..reports.size { reports[i - 1].days < reports[i].days })
+    and (every one in reports { is_report_due(plan, one.days) })
+    and every days in first..last + 1 {
+      if is_report_due(plan, days) {
+        any one in reports { one.days == days }
+      }
+    }
+}
+
 // Whether each report shows the track as it is after that report's days.
 spec fn show_the_track(reports: [Report], start: Track, plan: Plan) -> Bool {
   every one in reports {
     track_after(start, plan, one.days) is some(then) and then.sleepers == one.profile
   }
+}
+
+spec fn are_on_track(visits: [Visit], track_size: Int) -> Bool {
+  every visit in visits {
+    visit.repair.stretch.start <= visit.repair.stretch.end <= track_size
+  }
+}
+
+// Whether the plan can be followed up to a day's trains, and they can't all be run.
+spec fn gives_way_on(day: Size, start: Track, plan: Plan) -> Bool {
+  day < plan.days
+    and track_after(start, plan, day) is some(dawn)
+    and after_visits(dawn, plan.visits, day) is some(morning)
+    and after_trains(morning, plan.services, day) is none
 }
 
 // Whether each repair's stretch needs no restriction in any report that falls within its life.
