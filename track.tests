@@ -1,6 +1,6 @@
 import random
-import ./samples { all_squeezes, dipped_track, express, freight, level_track, repair_of }
-import ./settle { settlement_per_axle }
+import ./plain { PlainTrack, any_design, any_repair, any_survey }
+import ./samples { dipped_track, express, freight, level_track, repair_of }
 import ./survey { twice_dip }
 
 fn worn(survey: [Sleeper], train: Train, times: Size) -> List<Sleeper> {
@@ -91,19 +91,31 @@ fn rough_track(seed: u64) -> List<Sleeper> {
   })
 }
 
-// Bends the whole rail afresh for every train, and remembers nothing.
 fn plainly_worn(survey: [Sleeper], trains: [Train]) -> List<Sleeper> {
-  var sleepers = copy survey, owed = List.filled(survey.size, 0.0)
-  for train in trains {
-    for at, squeeze in all_squeezes(Design {}, train, sleepers) {
-      owed[at] += F64(train.axles) * settlement_per_axle(Design {}.stone, sleepers[at], squeeze)
+  var plain = PlainTrack(Design {}, survey)
+  for train in trains { plain.run(train) }
+  plain.sleepers
+}
+
+test "with no step, any trains and repairs give just what the plain version does" (seed: u64) {
+  var rng = random.new(seed)
+  design = any_design(edit rng)
+  size = rng.below(if rng.chance(0.2) { 280 } else { 20 })
+  survey = any_survey(edit rng, size)
+  var track = Track(design, survey), plain = PlainTrack(design, survey)
+  for _ in 0..8 {
+    if rng.chance(0.4) {
+      repair = any_repair(edit rng, size)
+      track.repair(repair)
+      plain.repair(repair)
+    } else {
+      (train, times) = (if rng.chance(0.5) { express } else { freight }, rng.below(3))
+      track.run(train, times)
+      for _ in 0..times { plain.run(train) }
     }
 
-    sink_stone(edit sleepers, edit owed)
-    sag_rail(Design {}, survey.map(sleeper => sleeper.height), edit sleepers)
+    expect track.profile() == plain.sleepers
   }
-
-  sleepers
 }
 
 test "working in steps stays within a step of working out every train" {
