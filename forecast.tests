@@ -1,4 +1,6 @@
+import random
 import ./design { Design }
+import ./plain { PlainTrack, any_design, any_repair, any_survey }
 import ./samples { dipped_track, express, freight, level_track, repair_of, sleepers_at }
 
 // A dip of 12 mm, over soft ground that will bring it back.
@@ -62,6 +64,15 @@ test "a visit next door isn't rework, and two passes on one day are one job" {
   expect lives_of(1, [pass, pass]) == [(1, :holding), (1, :holding)]
 }
 
+test "a day's visits are made in the order given" {
+  // Each sleeper is lifted to halfway between its neighbors, so the second one lifted gains more.
+  track = Track(Design {}, sleepers_at([0, -8_000, -8_000, 0]))
+  (first, second, at_1, at_2) = each((1, 2, -4_000, -2_000), (2, 1, -2_000, -4_000))
+  visits = [first, second].map(at => visit(0, repair_of(at, at + 1)))
+  found = forecast(track, Plan { days: 1, services: [], visits, limits: [] })
+  expect found.reports[0].profile.map(sleeper => sleeper.height) == [0, at_1, at_2, 0]
+}
+
 test "a lift next door that leaves a repair in a dip ends its life" {
   track = Track(Design {}, sleepers_at([0, 0, 0, 0, 30_000]))
   plan = Plan {
@@ -100,6 +111,54 @@ test "any seven days have a week's trains, evenly spread" (per_week: Size, first
   service = Service { train: express, per_week }
   counts = List.filled_by(7, i => service.trains_on(Int(first) + i))
   expect counts.sum() == per_week and counts.all(count => 0 <= count - per_week / 7 <= 1)
+}
+
+// Few days and sleepers, so that visits often share them.
+fn any_plan(edit rng: random.Rng, track_size: Size) -> Plan {
+  var plan = Plan { days: rng.below(10), services: [], visits: [], limits: [], report_every: 1 }
+  for _ in 0..rng.below(4) {
+    train = if rng.chance(0.5) { express } else { freight }
+    plan.services.push(Service { train, per_week: rng.below(16) })
+  }
+
+  for _ in 0..rng.below(8) {
+    day = rng.below(plan.days + 1)
+    plan.visits.push(Visit { day, repair: any_repair(edit rng, track_size) })
+  }
+
+  plan
+}
+
+// Returns the profile after each day. A service gains its weekly trains in credit every day, and
+// runs one for each seven.
+fn plain_profiles(take track: PlainTrack, plan: Plan) -> List<List<Sleeper>> {
+  var profiles: List<List<Sleeper>> = [track.sleepers]
+  var credits = plan.services.map(_ => 0)
+  for day in 0..plan.days {
+    for one in plan.visits.filter(one => one.day == day) { track.repair(one.repair) }
+    for i, service in plan.services {
+      credits[i] += service.per_week
+      while credits[i] >= 7 {
+        credits[i] -= 7
+        track.run(service.train)
+      }
+    }
+
+    profiles.push(track.sleepers)
+  }
+
+  profiles
+}
+
+test "a forecast's profiles are those of following the plan by hand" (seed: u64) {
+  var rng = random.new(seed)
+  design = any_design(edit rng)
+  survey = any_survey(edit rng, 12)
+  plan = any_plan(edit rng, survey.size)
+  profiles = plain_profiles(PlainTrack(design, survey), plan)
+  reports = forecast(Track(design, survey), plan).reports
+  expect reports.size == max(plan.days, 1)
+  for one in reports { expect one.profile == profiles[one.days] }
 }
 
 test "a visit that's off the track is refused, even if it would never be made" {
