@@ -1,3 +1,5 @@
+import random
+import ./plain { any_design, any_survey }
 import ./samples { dipped_track, level_track }
 
 fn settled(survey: [Sleeper], take owed: List<F64>, design: Design = Design {}) -> List<Sleeper> {
@@ -26,6 +28,13 @@ test "settlement goes as a power of the squeeze, and is faster in loose stone" {
   expect (settlement_per_axle(Stone {}, sleeper, squeeze) - expected).abs() < 1e-12
 }
 
+test "a fitted stone's own constants are used" {
+  // 500 × 2³ × (1 + 4 × 0.5) is 12,000 micrometers for a million axles.
+  stone = Stone { rate: 500.0, exponent: 3.0, loose_boost: 4.0 }
+  sleeper = Sleeper { ..level_track(1)[0], looseness: 500 }
+  expect (settlement_per_axle(stone, sleeper, 2_000.0) - 0.012).abs() < 1e-12
+}
+
 test "settling uses up looseness, and keeps what's less than a micrometer for later" {
   var sleepers = level_track(2), owed: List<F64> = [30.25, 0.5]
   for edit sleeper in sleepers { sleeper.looseness = 20 }
@@ -49,6 +58,53 @@ test "the rail spans a short hollow, sagging as a beam with built-in ends does" 
   expect over_hollow(0, 10_000.0)[50].gap > 9_980
 }
 
+test "the sag over a hollow goes as the weight and the spacing cubed, over the rigidity" {
+  // Each of these sags twice as far as the default design.
+  design = each(Design { weight: 3_600 }, Design { rigidity: 3_200 }, Design { spacing: 756 })
+  owed = List.filled_by(101, at => if (at - 50).abs() <= 4 { 10_000.0 } else { 0.0 })
+  ratio = F64(settled(level_track(101), owed, design)[50].height)
+    / F64(over_hollow(4, 10_000.0)[50].height)
+  expect 1.9 < ratio < 2.1
+}
+
+// How hard the bent rail holds a sleeper up, in units of its `bending`. That's the slope of its
+// energy, which is half the sum of the squares of its bends.
+fn holding_force(sags: [Int], at: Size) -> Int {
+  var up = copy sags, down = copy sags, change = 0
+  up[at] -= 1
+  down[at] += 1
+  for i in 1..sags.size - 1 {
+    change += (down[i - 1] - 2 * down[i] + down[i + 1]).pow(2)
+    change -= (up[i - 1] - 2 * up[i] + up[i + 1]).pow(2)
+  }
+
+  change / 4
+}
+
+test "a sleeper drops just far enough to be held, even at an end" (shape: List<i16>, weight: u16) {
+  for at in 0..shape.size {
+    var sags = shape.map(sag => Int(sag))
+    drop = free_drop(sags, at, weight)
+    expect (drop is none) == (sags.size < 3)
+    sags[at] += drop else continue
+    expect holding_force(sags, at) >= weight
+    sags[at] -= 1
+    expect holding_force(sags, at) < weight
+  }
+}
+
+test "no sleeper is left hanging unless the rail holds its weight" (seed: u64) {
+  var rng = random.new(seed)
+  design = any_design(edit rng)
+  survey = any_survey(edit rng, rng.below(30))
+  after = settled(survey, survey.map(_ => 3_000.0 * rng.float()), design)
+  sags = List.filled_by(survey.size, at => survey[at].height - after[at].height)
+  for at, sleeper in after {
+    if sleeper.gap == 0 or sleeper.is_on_bridge { continue }
+    expect F64(holding_force(sags, at)) * design.bending() >= F64(design.weight) - 1e-6
+  }
+}
+
 test "the rail lies in a long hollow, and hangs only at its edges" {
   sleepers = over_hollow(30, 3_000.0)
   expect sleepers[30..71].all(sleeper => sleeper.height == -3_000 and sleeper.gap == 0)
@@ -61,6 +117,14 @@ test "stone that would leave the range gives way, and nothing moves" {
   sleepers[1].height = height
   expect sink_stone(edit sleepers, edit owed) fails GaveWay { sleeper: 1 }
   expect sleepers[0].gap == 0
+}
+
+test "a gap that's already there counts toward the deepest that there can be" {
+  var sleepers = level_track(1), owed: List<F64> = [10.0]
+  sleepers[0].gap = max_depth - 10
+  sink_stone(edit sleepers, edit owed)
+  owed[0] = 1.0
+  expect sink_stone(edit sleepers, edit owed) fails GaveWay { sleeper: 0 }
 }
 
 test "a bridge stays where it is, even if the survey found a gap on it" {
