@@ -19,6 +19,7 @@
 ## Other rules
 - A defect of exactly a row's size counts, so a row of size 0 also restricts perfect track.
 - Near an end of the track, a limit's chord is shortened to fit, so the first and last sleepers measure no dip or hump. Wheels take the track to go on as it is at each end.
+- A wheel's load is shared among its own sleeper and the 8 on each side. Over a longer run of hanging sleepers, the rail goes down until some of those touch.
 - The rail keeps the shape of the survey as its own, so a surveyed kink tends to come back after a repair. A new track that's made from a profile takes that as a fresh survey, and won't wear exactly as the old one would have.
 - Sleepers that were surveyed as hanging may sag further with the first settlement. A gap on a bridge never changes.
 - In a forecast, each day has its visits first, and then each service's trains in the order given. A service of one train a week runs on days 6, 13 and so on.

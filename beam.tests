@@ -48,9 +48,11 @@ test "a small gap closes under the wheel, and its sleeper carries less" {
 // is bent by just the moment of the forces to one side. Only one shape does both.
 fn expect_balanced(seats: [Seat], bending: F64, force: F64, shape: Deflections) {
   loads = loads_on(seats, shape)
+
+  // These are written out, so that a sloppier `tolerance` or `faint` can't widen its own test.
   slack = 0.0001 * force
-    + seats.sum(seat => seat.stiffness) * tolerance
-    + F64(width) * faint * bending * (seats.map(seat => seat.gap).max() else 0.0)
+    + seats.sum(seat => seat.stiffness) * 0.001
+    + F64(width) * 1e-9 * bending * (seats.map(seat => seat.gap).max() else 0.0)
   expect (loads.sum() - force).abs() <= slack
 
   var shear = 0.0, moments: List<F64> = [0.0]

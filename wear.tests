@@ -1,4 +1,4 @@
-import ./samples { express, level_track }
+import ./samples { all_squeezes, express, level_track }
 
 // Returns what one express does to each sleeper.
 fn owed_for_a_train(edit wear: Wear, size: Size) -> List<F64> {
@@ -36,6 +36,23 @@ test "a train is worked out afresh once any length has moved either way by more 
   found = owed_for_a_train(edit wear, 140)
   expect found != at_first
   for i, owed in owed_for_a_train(edit fresh, 140) { expect (found[i] - owed).abs() < 1e-9 }
+}
+
+test "a section feels the ground 17 sleepers past its edge" {
+  // The rail spans from the edge to the 17th sleeper. The wheel that presses the edge hardest is
+  // over a pit at the 8th, and the force there depends on how far the rail sinks at the 9th.
+  (edge, way) = each((127, 1), (128, -1))
+  var survey = level_track(160)
+  for i in 1..17 { survey[edge + way * i].gap = 1_000_000 }
+  survey[edge + way * 8].height = -200_000
+  alike = all_squeezes(Design {}, express, survey)[edge]
+  survey[edge + way * 17].stiffness = 1_000
+  squeeze = all_squeezes(Design {}, express, survey)[edge]
+  expect (squeeze - alike).abs() > 1.0
+
+  var wear = Wear(survey)
+  expected = F64(express.axles) * settlement_per_axle(Design {}.stone, survey[edge], squeeze)
+  expect (owed_for_a_train(edit wear, 160)[edge] / expected - 1.0).abs() < 1e-9
 }
 
 test "a count returns the most that the train settles any sleeper, in whichever section" {

@@ -159,12 +159,9 @@ test "any wheel on any design presses the ground as a plain working in SI units 
   var rng = random.new(seed)
   design = any_design(edit rng)
   track = any_survey(edit rng, rng.below(30))
-  train = Train {
-    axles: 1,
-    axle_load: 5_000 + rng.below(30_000),
-    unsprung_mass: 500 + rng.below(3_000),
-    speed: 1 + rng.below(350),
-  }
+  unsprung_mass = 20 + rng.below(3_500)
+  axle_load = unsprung_mass + rng.below(30_000)
+  train = Train { axles: 1, axle_load, unsprung_mass, speed: 1 + rng.below(350) }
 
   found = all_squeezes(design, train, track)
   expect found.size == track.size
