@@ -162,7 +162,9 @@ test "a forecast's profiles are those of following the plan by hand" (seed: u64)
 }
 
 test "a visit that's off the track is refused, even if it would never be made" {
-  expect lives_of(1, [visit(0), visit(9, repair_of(0, 62))]) fails :off_track(_)
+  expect lives_of(1, [visit(0), visit(9, repair_of(3, 62))]) fails :off_track(OffTrack {
+    stretch: Stretch { start: 3, end: 62 },
+  })
 }
 
 test "track that gives way says when, and a plan that ends before then succeeds" {
@@ -173,4 +175,22 @@ test "track that gives way says when, and a plan that ends before then succeeds"
   // It has room for two steps of 50 micrometers. At 6.2 a day, the third comes on day 24.
   expect forecast(track, plan_of(30, [])) fails :gave_way(Collapse { day: 24, sleeper: 0 })
   expect forecast(track, plan_of(24, [])) succeeds
+}
+
+test "track that gives way says where" {
+  cliff = Track(Design {}, sleepers_at([0, 0, 0, 5_000_000, 5_000_000]))
+  expect forecast(cliff, plan_of(3, [])) fails :gave_way(Collapse { day: 0, sleeper: 2 })
+}
+
+test "a forecast carries on from a used track, with its kinks and what it's owed" {
+  var track = wet_spot()
+  track.repair(repair_of(10, 50))
+  track.run(express, 1_003)
+  found = forecast(track, plan_of(40, []))
+  for _ in 0..40 {
+    track.run(express, 40)
+    track.run(freight, 20)
+  }
+
+  expect found.reports[0].profile == track.sleepers
 }

@@ -56,6 +56,9 @@ pub data Stretch { start: Size, end: Size }
 
 pub fn Stretch.has(self, at: Int) -> Bool { @start <= at < @end }
 
+// The claims about restrictions lean on `has`, so a slip in it would loosen them.
+expect [2, 3, 4, 5].filter(at => Stretch { start: 3, end: 5 }.has(at)) == [3, 4]
+
 // Returns twice the depth of a sleeper below the straight line between those that are `reach`
 // before and after it. That's a whole number, which the depth may not be. A hump is negative. Near
 // an end of the track, the line is shortened to fit.

@@ -68,6 +68,7 @@ fn Track.settle(edit self) {
 // Lifts a stretch out of its dips, and repacks its stone.
 export fn Track.repair(edit self, repair: Repair) fails OffTrack {
   claim succeeds == (repair.stretch.start <= repair.stretch.end <= @sleepers.size)
+  claim if fails OffTrack { stretch } { stretch == repair.stretch }
   claim if succeeds {
     are_repaired(old @sleepers, @sleepers, repair)
   } else {
