@@ -1,5 +1,6 @@
 // Forecasts a long, rough and busy line with yearly tamping, checks the rules on what comes back,
 // and says how long that took.
+#include <algorithm>
 #include <chrono>
 #include <cmath>
 #include <iostream>
@@ -33,13 +34,64 @@ static Plan busy_plan(int64_t size, int64_t years) {
                    {{16, 13'000, 1'500, 140}, 280},
                    {{120, 22'500, 2'000, 90}, 140}};
   plan.limits = {dip_limit(8, 8'000, 120), dip_limit(8, 16'000, 60), hump_limit(8, 10'000, 120),
-                 gap_limit(4'000, 120)};
+                 gap_limit(4'000, 120), dip_limit(8, 2'700, 180), dip_limit(8, 2'900, 160)};
   for (int64_t year = 0; year < years; year++) {
     for (int64_t soft = 1'700; soft + 100 <= size; soft += 1'700) {
       plan.visits.push_back({365 * year + 365 * soft / size, {{soft - 100, soft + 100}, 30'000, 40}});
     }
   }
   return plan;
+}
+
+static void check_movement(const Plan &plan, const Report &earlier, const Report &later) {
+  check(later.profile.size() == earlier.profile.size(), "the track changed its length");
+  std::vector<int64_t> allowed_lift(later.profile.size());
+  for (auto [day, repair] : plan.visits) {
+    if (day < earlier.days || day >= later.days) continue;
+    for (int64_t at = repair.stretch.start; at < repair.stretch.end; at++) {
+      allowed_lift[at] += repair.lift_limit;
+    }
+  }
+
+  for (size_t at = 0; at < later.profile.size(); at++) {
+    const Sleeper &before = earlier.profile[at], &after = later.profile[at];
+    check(!before.is_on_bridge || after.height == before.height, "a bridge moved");
+    check(after.height <= before.height + allowed_lift[at], "the rail rose too far");
+    check(after.stiffness == before.stiffness, "the ground changed");
+  }
+}
+
+constexpr int64_t unrestricted = INT64_MAX;
+
+static int64_t lowest_speed(const Plan &plan, const std::vector<Sleeper> &profile, int64_t at) {
+  auto dip = [&](int64_t reach) {
+    int64_t span = std::min({reach, at, int64_t(profile.size()) - 1 - at});
+    return (profile[at - span].height + profile[at + span].height) / 2.0 - profile[at].height;
+  };
+
+  int64_t lowest = unrestricted;
+  for (auto [defect, size, speed] : plan.limits) {
+    double found = defect.kind == trackbed_Defect_dip    ? dip(defect.dip)
+                   : defect.kind == trackbed_Defect_hump ? -dip(defect.hump)
+                                                         : profile[at].gap;
+    if (found >= size) lowest = std::min(lowest, speed);
+  }
+  return lowest;
+}
+
+static void check_restrictions(const Plan &plan, const Report &report) {
+  check(!report.restrictions.empty(), "the line is too smooth to try the table");
+  std::vector<int64_t> speeds(report.profile.size(), unrestricted);
+  int64_t end = 0;
+  for (auto [stretch, speed] : report.restrictions) {
+    check(end <= stretch.start, "two restrictions overlap");
+    end = stretch.end;
+    for (int64_t at = stretch.start; at < end; at++) speeds.at(at) = speed;
+  }
+
+  for (size_t at = 0; at < speeds.size(); at++) {
+    check(speeds[at] == lowest_speed(plan, report.profile, at), "a sleeper has the wrong speed");
+  }
 }
 
 int main(int count, char **args) {
@@ -54,18 +106,12 @@ int main(int count, char **args) {
   Forecast forecast = Track(survey).forecast(plan);
   std::chrono::duration<double> taken = std::chrono::steady_clock::now() - start;
 
+  check(int64_t(forecast.reports.size()) == plan.days / 365, "a year has no report");
+  Report earlier = {0, survey, {}};
   for (const Report &report : forecast.reports) {
-    for (size_t at = 0; at < survey.size(); at++) {
-      if (survey[at].is_on_bridge) {
-        check(report.profile.at(at).height == survey[at].height, "a bridge moved");
-      }
-    }
-
-    int64_t end = 0;
-    for (const Restriction &restriction : report.restrictions) {
-      check(end <= restriction.stretch.start, "two restrictions overlap");
-      end = restriction.stretch.end;
-    }
+    check_movement(plan, earlier, report);
+    check_restrictions(plan, report);
+    earlier = report;
   }
 
   std::cout << survey.size() << " sleepers and " << plan.visits.size() << " visits end with "

@@ -122,7 +122,8 @@ static void a_bad_plan_throws() {
   survey[3].height = survey[4].height = 5'000'000;
   const Track track(survey);
   Plan plan = {30, {{express, 1}}, {}, {}, 0};
-  EXPECT(thrown<Collapse>([&] { track.forecast(plan); }).value().day == 6);
+  Collapse collapse = thrown<Collapse>([&] { track.forecast(plan); }).value();
+  EXPECT(collapse.day == 6 && collapse.sleeper == 2);
   plan.visits = {{0, {{0, 6}, 0, 0}}};
   EXPECT(thrown<OffTrack>([&] { track.forecast(plan); }).has_value());
   plan.visits = {{-1, {{0, 5}, 0, 0}}};
