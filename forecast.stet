@@ -74,8 +74,7 @@ export fn forecast(start: Track, plan: Plan) -> Forecast fails Problem {
   // A bridge never moves, and nothing rises except by a visit and within its lift limit.
   claim if succeeds { follow_on(start.sleepers, result.reports, plan.visits) }
 
-  // A plan is refused only for a visit that's off the track, or on the day that the track gives
-  // way.
+  // A plan is refused only for a visit that's off the track, or when the track gives way.
   claim (fails :off_track(_)) == not are_on_track(plan.visits, start.sleepers.size)
   claim if fails :gave_way(collapse) { gives_way_on(collapse.day, start, plan) }
 
@@ -86,35 +85,20 @@ export fn forecast(start: Track, plan: Plan) -> Forecast fails Problem {
   var track = copy start, reports = List<Report>()
   var lives = List.filled(plan.visits.size, Life { days: 0, ending: :not_made })
   for day in 0..plan.days {
-    // A life only ever grows by the day just ended, so no earlier report can come to fall in it.
-    invariant are_counted_to(day, lives, plan.visits) and are_borne_out(lives, reports, plan)
-    invariant every one in reports { one.days <= day }
-    invariant every one in reports { are_needed(one.restrictions, one.profile, plan.limits) }
     invariant track_after(start, plan, day) is some(now) and identical(now, track)
-    invariant last_as_said(lives, start, plan) and show_the_track(reports, start, plan)
-    invariant every i, visit in plan.visits {
-      if lives[i].ending is :holding {
-        is_unrestricted(track.sleepers, plan.limits, visit.repair.stretch)
-      }
-    }
+    invariant are_lives_so_far(lives, start, plan, day, track.sleepers)
+    invariant are_reports_so_far(reports, start, plan, day)
+    invariant lead_to(start.sleepers, reports, track.sleepers, plan.visits, day)
 
-    invariant are_explained(lives, start, plan, day)
-    invariant are_as_asked(reports, plan, 1, day)
-    invariant follow_on(start.sleepers, reports, plan.visits)
-    invariant could_follow(start.sleepers, track.sleepers, plan.visits, 0, day)
-    invariant every one in reports {
-      could_follow(one.profile, track.sleepers, plan.visits, one.days, day)
-    }
+    // A life only ever grows by the day just ended, so no earlier report can come to fall in it.
+    invariant are_borne_out(lives, reports, plan)
 
     spec dawn = track.sleepers
-    spec at_dawn = track
     make_visits(plan.visits, day, edit track)
     if plan.visits.any(visit => visit.day == day) {
       judge_morning(plan, day, track.sleepers, edit lives)
     }
 
-    spec morning = track
-    prove after_visits(at_dawn, plan.visits, day) is some(same) and identical(same, track)
     prove every i, visit in plan.visits {
       if lives[i].ending is :holding { is_good_morning(start, plan, visit.repair.stretch, day) }
     }
@@ -123,15 +107,8 @@ export fn forecast(start: Track, plan: Plan) -> Forecast fails Problem {
       fail :gave_way(Collapse { day, sleeper: e.sleeper })
     }
 
-    prove after_trains(morning, plan.services, day) is some(same) and identical(same, track)
     prove track_after(start, plan, day + 1) is some(same) and identical(same, track)
-    prove could_follow(dawn, track.sleepers, plan.visits, day, day + 1)
-    proof follows_a_day_more(start.sleepers, dawn, track.sleepers, plan.visits, 0, day)
-    prove every one in reports {
-      could_follow(one.profile, track.sleepers, plan.visits, one.days, day + 1)
-    } by {
-      follows_a_day_more(one.profile, dawn, track.sleepers, plan.visits, one.days, day)
-    }
+    proof lead_a_day_further(start.sleepers, reports, dawn, track.sleepers, plan.visits, day)
 
     judge_evening(plan, track.sleepers, edit lives)
     if plan.reports_after(day + 1) { reports.push(report(day + 1, track.sleepers, plan.limits)) }
@@ -196,12 +173,6 @@ fn judge_morning(plan: Plan, day: Size, sleepers: [Sleeper], edit lives: [Life])
 
   worked = sleepers_worked(plan.visits, day, sleepers.size)
   for i, visit in plan.visits {
-    invariant every k in 0..i {
-      is_judged((old lives)[k], lives[k], plan.visits[k], plan, day, sleepers)
-    }
-
-    invariant every k in i..lives.size { lives[k] == (old lives)[k] }
-
     stretch = visit.repair.stretch
     if visit.day == day {
       has_worked = is_clear(sleepers, plan.limits, stretch)

@@ -1,4 +1,5 @@
-// What a forecast's claims mean, and the lemmas that prove them. None of this is ever run.
+// What a forecast's claims mean, and the lemmas that prove them. The library never runs any of
+// this.
 
 part of forecast
 
@@ -98,8 +99,7 @@ spec fn is_worked(visits: [Visit], stretch: Stretch, day: Int) -> Bool {
   }
 }
 
-// Whether a life's ending is what really happened on the day after it, in a plan followed for
-// `days`.
+// Whether a life's ending is what happened when it ended, once the plan has run for `days` days.
 spec fn is_explained(life: Life, visit: Visit, start: Track, plan: Plan, days: Int) -> Bool {
   stretch = visit.repair.stretch
   end = visit.day + life.days
@@ -175,6 +175,8 @@ spec fn are_borne_out(lives: [Life], reports: [Report], plan: Plan) -> Bool {
   }
 }
 
+// The rest of this file only serves the proofs.
+
 // Whether the repairs that still hold have been counted up to `day`, and none has been past it.
 spec fn are_counted_to(day: Int, lives: [Life], visits: [Visit]) -> Bool {
   lives.size == visits.size and every i in 0..lives.size {
@@ -184,6 +186,46 @@ spec fn are_counted_to(day: Int, lives: [Life], visits: [Visit]) -> Bool {
       lives[i].days == 0 or visits[i].day + lives[i].days <= day
     }
   }
+}
+
+// What's known of the lives after `days` days, when the track is as in `sleepers`.
+spec fn are_lives_so_far(
+  lives: [Life],
+  start: Track,
+  plan: Plan,
+  days: Int,
+  sleepers: [Sleeper],
+) -> Bool {
+  are_counted_to(days, lives, plan.visits)
+    and last_as_said(lives, start, plan)
+    and are_explained(lives, start, plan, days)
+    and every i, visit in plan.visits {
+      if lives[i].ending is :holding {
+        is_unrestricted(sleepers, plan.limits, visit.repair.stretch)
+      }
+    }
+}
+
+// The same, of the reports.
+spec fn are_reports_so_far(reports: [Report], start: Track, plan: Plan, days: Int) -> Bool {
+  are_as_asked(reports, plan, 1, days)
+    and show_the_track(reports, start, plan)
+    and follow_on(start.sleepers, reports, plan.visits)
+    and every one in reports {
+      one.days <= days and are_needed(one.restrictions, one.profile, plan.limits)
+    }
+}
+
+// Whether the profile after `days` days could follow from the start, and from every report so far.
+spec fn lead_to(
+  start: [Sleeper],
+  reports: [Report],
+  now: [Sleeper],
+  visits: [Visit],
+  days: Int,
+) -> Bool {
+  could_follow(start, now, visits, 0, days)
+    and every one in reports { could_follow(one.profile, now, visits, one.days, days) }
 }
 
 // Whether a visit's life is as it should be when a day's machines have left.
@@ -237,14 +279,7 @@ proof fn marks_show_work(worked: [Bool], visits: [Visit], stretch: Stretch, day:
   } by {
     shared = max(visit.repair.stretch.start, stretch.start)
     prove visit.works_on(shared, day, day + 1)
-    prove worked[stretch.start..stretch.end][shared - stretch.start]
   }
-}
-
-proof fn lifts_add_up(visits: [Visit], at: Int, from: Int, day: Int) {
-  require from <= day
-  claim allowed_lift(visits, at, from, day + 1)
-    == allowed_lift(visits, at, from, day) + allowed_lift(visits, at, day, day + 1)
 }
 
 proof fn follows_a_day_more(
@@ -258,10 +293,22 @@ proof fn follows_a_day_more(
   require from <= day, could_follow(first, dawn, visits, from, day)
   require could_follow(dawn, dusk, visits, day, day + 1)
   claim could_follow(first, dusk, visits, from, day + 1)
+}
 
-  prove every at in 0..first.size {
-    dusk[at].height <= first[at].height + allowed_lift(visits, at, from, day + 1)
-  } by {
-    lifts_add_up(visits, at, from, day)
+proof fn lead_a_day_further(
+  start: [Sleeper],
+  reports: [Report],
+  dawn: [Sleeper],
+  dusk: [Sleeper],
+  visits: [Visit],
+  day: Size,
+) {
+  require lead_to(start, reports, dawn, visits, day), every one in reports { one.days <= day }
+  require could_follow(dawn, dusk, visits, day, day + 1)
+  claim lead_to(start, reports, dusk, visits, day + 1)
+
+  follows_a_day_more(start, dawn, dusk, visits, 0, day)
+  prove every one in reports { could_follow(one.profile, dusk, visits, one.days, day + 1) } by {
+    follows_a_day_more(one.profile, dawn, dusk, visits, one.days, day)
   }
 }

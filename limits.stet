@@ -160,7 +160,6 @@ fn join_runs(speeds: [Speed?]) -> List<Restriction> {
 
   var found = List<Restriction>(), start = 0
   while start < speeds.size {
-    invariant are_joined(found)
     invariant if found.last() is some(last) and last.stretch.end == start < speeds.size {
       speeds[start] != last.speed
     }
