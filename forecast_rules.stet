@@ -307,7 +307,6 @@ proof fn lead_a_day_further(
   require could_follow(dawn, dusk, visits, day, day + 1)
   claim lead_to(start, reports, dusk, visits, day + 1)
 
-  follows_a_day_more(start, dawn, dusk, visits, 0, day)
   prove every one in reports { could_follow(one.profile, dusk, visits, one.days, day + 1) } by {
     follows_a_day_more(one.profile, dawn, dusk, visits, one.days, day)
   }

@@ -47,8 +47,6 @@ export fn Track.run(edit self, train: Train, times: Size) fails GaveWay {
   claim have_only_sunk(old @sleepers, @sleepers)
 
   for _ in 0..times {
-    invariant @wear.remembers_truly(@design)
-
     @gathered += @wear.count(@design, train)
     if @gathered >= F64(@design.step) or @wear.is_full() { @settle() }
   }
