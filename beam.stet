@@ -21,8 +21,9 @@ pub type Beam {
 }
 
 // A sleeper that's within this of the stone may be counted as touching it or not, so that rounding
-// can't make the search go back and forth.
-const tolerance = 0.001
+// can't make the search go back and forth. But that lets a stiff sleeper pull a little, which under
+// a very light wheel can itself send the search in circles. It then starts again with the next.
+const tolerances = [1e-3, 1e-5, 1e-7, 1e-9]
 
 // A hanging sleeper next to the wheel is left a spring that's this much weaker than the rail, which
 // keeps the rail from toppling when a guess rests it on one sleeper or none. Those further off get
@@ -30,7 +31,8 @@ const tolerance = 0.001
 const faint = 1e-9
 
 // Guesses are mended all at once for this many rounds, which nearly always settles them. After
-// that they're mended one at a time, which is slower but can't go in circles (Murty's rule).
+// that they're mended one at a time, which is slower but, if exact, can't go in circles (Murty's
+// rule).
 const bold_rounds = 12
 
 const sixth = 1.0 / 6.0
@@ -44,6 +46,17 @@ pub fn Seat.squeeze(self, deflection: F64) -> F64 {
 
 // Puts a wheel on the middle seat, and returns the rail's shape.
 pub fn Beam.press(edit self, seats: [Seat], force: F64) -> Deflections {
+  require seats.size == width
+
+  for tolerance in tolerances {
+    if @search(seats, force, tolerance) is some(shape) { return shape }
+  }
+
+  panic("the search for touching sleepers went in circles at every tolerance")
+}
+
+// Returns none if it has gone in circles.
+fn Beam.search(edit self, seats: [Seat], force: F64, tolerance: F64) -> Deflections? {
   require seats.size == width
 
   for round in 0..bold_rounds + (1 << width) {
@@ -61,7 +74,7 @@ pub fn Beam.press(edit self, seats: [Seat], force: F64) -> Deflections {
     if is_settled { return shape }
   }
 
-  panic("Murty's rule never tries the same sleepers twice")
+  none
 }
 
 // Returns the rail's shape if the guess about which sleepers touch is right.

@@ -49,7 +49,7 @@ test "a small gap closes under the wheel, and its sleeper carries less" {
 fn expect_balanced(seats: [Seat], bending: F64, force: F64, shape: Deflections) {
   loads = loads_on(seats, shape)
 
-  // These are written out, so that a sloppier `tolerance` or `faint` can't widen its own test.
+  // These are written out, so that a looser `faint` or `tolerances` can't widen its own test.
   slack = 0.0001 * force
     + seats.sum(seat => seat.stiffness) * 0.001
     + F64(width) * 1e-9 * bending * (seats.map(seat => seat.gap).max() else 0.0)
@@ -95,5 +95,5 @@ test "no load is lost, over the whole range of rails, wheels, ground and gaps" (
 }
 
 test "wheels that once sent the search in circles are balanced" {
-  expect_random_wheels_balanced(4_332_269_829_150_585_197)
+  expect_random_wheels_balanced(each(4_332_269_829_150_585_197, 7_886_381_503_615_145_975))
 }
