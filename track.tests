@@ -185,3 +185,20 @@ test "track that bears a train doesn't give way where a section's view of it is 
   track.run(hammer, 1)
   expect track.sleepers == plainly_worn(survey, [hammer])
 }
+
+test "a surveyed void isn't closed by a train that settles nothing" {
+  var survey = level_track(41)
+  for at in 15..26 { survey[at].gap = 5_000 }
+  var track = Track(Design { step: 0 }, survey)
+  track.run(express, 1)
+  expect track.sleepers[20] == survey[20]
+}
+
+test "a profile that's saved and loaded again doesn't sag a second time" {
+  var survey = level_track(30)
+  for at in 0..6 { survey[at].is_on_bridge = true }
+  saved = worn(survey, freight, 30_000)
+  var track = Track(Design { step: 0 }, saved)
+  track.run(Train { ..freight, axles: 0 }, 1)
+  for at, sleeper in track.sleepers { expect sleeper == saved[at] }
+}
