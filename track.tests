@@ -202,3 +202,22 @@ test "a profile that's saved and loaded again doesn't sag a second time" {
   track.run(Train { ..freight, axles: 0 }, 1)
   for at, sleeper in track.sleepers { expect sleeper == saved[at] }
 }
+
+// The furthest that any of the stone has settled since the survey.
+fn deepest_settlement(survey: [Sleeper], now: [Sleeper]) -> Int {
+  List.filled_by(survey.size, at => survey[at].stone_level() - now[at].stone_level()).max() else 0
+}
+
+test "on any survey, the rail sinks no further than some stone has" (seed: u64) {
+  var rng = random.new(seed)
+  var survey = any_survey(edit rng, rng.below(40))
+  void = any_repair(edit rng, survey.size).stretch
+  for at in void.start..void.end { survey[at].gap = rng.below(20_000) }
+
+  var track = Track(any_design(edit rng), survey)
+  for axles in [0, 1, 100, 1_000] {
+    track.run(Train { ..freight, axles }, 1)
+    deepest = deepest_settlement(survey, track.sleepers)
+    for at, sleeper in track.sleepers { expect survey[at].height - sleeper.height <= deepest }
+  }
+}
