@@ -15,13 +15,14 @@
 6. A repair is never reported to last past the day when its stretch needs a restriction.
 7. Neither trains nor repairs change the ground's stiffness. Only a repair loosens the stone, and only trains firm it.
 8. Trains wear the track as it is, to within `design.step`, and never as it was before it settled or was repaired.
+9. The rail only sinks after the stone. From a survey, trains never lower it further than they've lowered some of the stone.
 
 ## Other rules
 - A defect of exactly a row's size counts, so a row of size 0 also restricts perfect track.
 - Near an end of the track, a limit's chord is shortened to fit, so the first and last sleepers measure no dip or hump. Wheels take the track to go on as it is at each end.
 - A wheel's load is shared among its own sleeper and the 8 on each side. Over a longer run of hanging sleepers, the rail goes down until some of those touch.
 - The rail keeps the shape of the survey as its own, so a surveyed kink tends to come back after a repair. A new track that's made from a profile takes that as a fresh survey, and won't wear exactly as the old one would have.
-- Sleepers that were surveyed as hanging may sag further with the first settlement. A gap on a bridge never changes.
+- A survey shows the rail at rest, however many sleepers hang in a row. Its weight doesn't close a surveyed gap, which only narrows as far as the neighbors sink. A gap on a bridge never changes.
 - In a forecast, each day has its visits first, and then each service's trains in the order given. A service of one train a week runs on days 6, 13 and so on.
 - A repair's life is judged after each day's trains, and after the machines on a day with visits. Only sleepers in its own stretch count.
 - A visit on a later day to any of a repair's sleepers ends that repair's life as reworked. Visits on the same day are judged together.

@@ -4,21 +4,15 @@
 import random
 import ./design { Design, Stone }
 import ./samples { all_squeezes }
-import ./settle { sag_rail, settlement_per_axle, sink_stone }
-import ./survey { Height, Sleeper, Stretch }
+import ./settle { Rail, sag_rail, settlement_per_axle, sink_stone }
+import ./survey { Sleeper, Stretch }
 import ./tamper { Repair, tamp }
 import ./wheels { Train }
 
-pub data PlainTrack {
-  design: Design,
-  sleepers: List<Sleeper>,
-  unbent: List<Height>,
-  owed: List<F64>,
-}
+pub data PlainTrack { design: Design, sleepers: List<Sleeper>, rail: Rail, owed: List<F64> }
 
 pub fn PlainTrack.new(design: Design, survey: [Sleeper]) -> PlainTrack {
-  unbent = survey.map(sleeper => sleeper.height)
-  PlainTrack { design, sleepers: survey, unbent, owed: List.filled(survey.size, 0.0) }
+  PlainTrack { design, sleepers: survey, rail: Rail(survey), owed: List.filled(survey.size, 0.0) }
 }
 
 // Bends the whole rail afresh for the train.
@@ -28,10 +22,13 @@ pub fn PlainTrack.run(edit self, train: Train) {
   }
 
   sink_stone(edit @sleepers, edit @owed)
-  sag_rail(@design, @unbent, edit @sleepers)
+  sag_rail(@design, @rail, edit @sleepers)
 }
 
-pub fn PlainTrack.repair(edit self, repair: Repair) { tamp(@design.stone, repair, edit @sleepers) }
+pub fn PlainTrack.repair(edit self, repair: Repair) {
+  tamp(@design.stone, repair, edit @sleepers)
+  @rail.forget_voids(repair.stretch)
+}
 
 // A design that works out every train, with stone so weak that each one shows.
 pub fn any_design(edit rng: random.Rng) -> Design {

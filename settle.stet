@@ -1,7 +1,7 @@
 // Settles the stone, and lets the rail follow it as far as its own weight takes it.
 
 import ./design { Design, Stone }
-import ./survey { GaveWay, Height, Sleeper, have_only_sunk, max_depth, max_height }
+import ./survey { Depth, GaveWay, Height, Sleeper, Stretch, have_only_sunk, max_depth, max_height }
 
 // How many micrometers one axle settles a sleeper's stone, if it presses the ground down by
 // `squeeze` micrometers. This is Guérin's power law, with a term for loose stone.
@@ -36,14 +36,28 @@ pub fn sink_stone(edit sleepers: [Sleeper], edit owed: [F64]) {
   }
 }
 
+// What the survey says of how the rail rests.
+pub data Rail {
+  // The rail is taken to have the shape that the survey found, so a kink in it never heals.
+  unbent: List<Height>,
+  // The gaps that the survey found, and that no repair has packed since.
+  voids: List<Depth>,
+} where voids.size == unbent.size
+
+pub fn Rail.new(survey: [Sleeper]) -> Rail {
+  Rail { unbent: survey.map(sleeper => sleeper.height), voids: survey.map(sleeper => sleeper.gap) }
+}
+
+pub fn Rail.forget_voids(edit self, packed: Stretch) { @voids[packed.start..packed.end].fill(0) }
+
 // Lowers each hanging sleeper until it lies on the stone, or the rail is bent enough to hold it up.
-// So the rail spans a short hollow, and follows a long one. `unbent` is the rail's own shape.
-pub fn sag_rail(design: Design, unbent: [Height], edit sleepers: [Sleeper]) {
-  require unbent.size == sleepers.size
+// So the rail spans a short hollow, and follows a long one.
+pub fn sag_rail(design: Design, rail: Rail, edit sleepers: [Sleeper]) {
+  require rail.unbent.size == sleepers.size
   claim have_only_sunk(old sleepers, sleepers)
 
   weight = (F64(design.weight) / design.bending()).ceil().to_int() else panic("both have ranges")
-  var sags = List.filled_by(sleepers.size, at => unbent[at] - sleepers[at].height)
+  var sags = List.filled_by(sleepers.size, at => rail.unbent[at] - sleepers[at].height)
 
   // Each sleeper in turn is lowered to where its neighbors would hold it, and then those near any
   // that moved are looked at again.
@@ -53,8 +67,13 @@ pub fn sag_rail(design: Design, unbent: [Height], edit sleepers: [Sleeper]) {
 
     var listed_to = 0
     for at in unsettled {
-      room = sleepers[at].gap
-      if room == 0 or sleepers[at].is_on_bridge { continue }
+      gap = sleepers[at].gap
+      if gap == 0 or sleepers[at].is_on_bridge { continue }
+
+      // The rail already bore its weight when it was surveyed, so that alone doesn't close a void.
+      // A sleeper only goes down after its own stone, or after a neighbor.
+      lag = max(sags[max(at - 1, 0)], sags[min(at + 1, sags.size - 1)]) - sags[at]
+      room = min(max(gap - rail.voids[at], lag), gap)
       drop = min(free_drop(sags, at, weight) else room, room)
       if drop <= 0 { continue }
 

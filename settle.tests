@@ -5,7 +5,7 @@ import ./samples { dipped_track, level_track }
 fn settled(survey: [Sleeper], take owed: List<F64>, design: Design = Design {}) -> List<Sleeper> {
   var sleepers = copy survey
   sink_stone(edit sleepers, edit owed)
-  sag_rail(design, survey.map(sleeper => sleeper.height), edit sleepers)
+  sag_rail(design, Rail(survey), edit sleepers)
   sleepers
 }
 
@@ -101,6 +101,10 @@ test "no sleeper is left hanging unless the rail holds its weight" (seed: u64) {
   sags = List.filled_by(survey.size, at => survey[at].height - after[at].height)
   for at, sleeper in after {
     if sleeper.gap == 0 or sleeper.is_on_bridge { continue }
+
+    // One that has kept up with its stone and its neighbors hangs as the survey found it.
+    nearby = sags[max(at - 1, 0)..min(at + 2, sags.size)]
+    if sleeper.gap <= survey[at].gap and sags[at] == nearby.max() { continue }
     expect F64(holding_force(sags, at)) * design.bending() >= F64(design.weight) - 1e-6
   }
 }

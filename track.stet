@@ -1,8 +1,8 @@
 // A length of track, as trains and repairs change it.
 
 import ./design { Design }
-import ./settle { sag_rail, sink_stone }
-import ./survey { GaveWay, Height, Sleeper, have_only_sunk }
+import ./settle { Rail, sag_rail, sink_stone }
+import ./survey { GaveWay, Sleeper, have_only_sunk }
 import ./tamper { OffTrack, Repair, are_repaired, tamp }
 import ./wear { Wear }
 import ./wheels { Train }
@@ -10,8 +10,7 @@ import ./wheels { Train }
 pub type Track {
   design: Design,
   pub readonly sleepers: List<Sleeper>,
-  // The rail is taken to have the shape that the survey found, so a kink in it never heals.
-  unbent: List<Height>,
+  rail: Rail,
   // Settlement that's too small to show yet, in micrometers.
   owed: List<F64>,
   wear: Wear,
@@ -28,7 +27,7 @@ export fn Track.new(design: Design, survey: [Sleeper]) -> Track {
   Track {
     design,
     sleepers: survey,
-    unbent: survey.map(sleeper => sleeper.height),
+    rail: Rail(survey),
     owed: List.filled(survey.size, 0.0),
     wear: Wear(survey),
   }
@@ -58,7 +57,7 @@ fn Track.settle(edit self) {
 
   @wear.collect(edit @owed)
   sink_stone(edit @sleepers, edit @owed)
-  sag_rail(@design, @unbent, edit @sleepers)
+  sag_rail(@design, @rail, edit @sleepers)
   @wear.notice(@sleepers, @design.step)
   @gathered = 0.0
 }
@@ -82,5 +81,6 @@ export fn Track.repair(edit self, repair: Repair) fails OffTrack {
   repair.check_fits(@sleepers.size)
   @wear.collect(edit @owed)  // The trains so far ran on the track as it was.
   tamp(@design.stone, repair, edit @sleepers)
+  @rail.forget_voids(repair.stretch)
   @wear.notice(@sleepers, @design.step)
 }

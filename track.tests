@@ -215,9 +215,30 @@ test "on any survey, the rail sinks no further than some stone has" (seed: u64) 
   for at in void.start..void.end { survey[at].gap = rng.below(20_000) }
 
   var track = Track(any_design(edit rng), survey)
-  for axles in [0, 1, 100, 1_000] {
-    track.run(Train { ..freight, axles }, 1)
+  for axles in [0, 1, 2, 100] {
+    track.run(Train { ..freight, axles }, 10)
     deepest = deepest_settlement(survey, track.sleepers)
     for at, sleeper in track.sleepers { expect survey[at].height - sleeper.height <= deepest }
   }
+}
+
+test "a rail that's surveyed as hanging everywhere still follows the stone down" {
+  survey = level_track(20).map(sleeper => Sleeper { ..sleeper, gap: 300 })
+  var track = Track(Design { step: 0 }, survey)
+  track.run(express, 1_000)
+  expect track.sleepers.all(one => one.height == -38 and one.gap == 300)
+}
+
+test "a void narrows as its neighbors sink, and once it's packed it's forgotten" {
+  // A wheel bends this span by about 20 mm, so none reaches the stone.
+  var survey = level_track(41)
+  for at in 18..23 { survey[at].gap = 40_000 }
+  after = worn(survey, freight, 5_000)
+  expect after[20].stone_level() == -40_000 and after[20].height <= after[17].height < -1_000
+
+  var track = Track(Design {}, survey)
+  track.repair(repair_of(0, 41))
+  packed = track.profile()
+  track.run(freight, 5_000)
+  expect track.sleepers == worn(packed, freight, 5_000)
 }
