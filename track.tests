@@ -242,3 +242,22 @@ test "a void narrows as its neighbors sink, and once it's packed it's forgotten"
   track.run(freight, 5_000)
   expect track.sleepers == worn(packed, freight, 5_000)
 }
+
+test "a train that was refused doesn't stop the trains after it" {
+  var track = Track(Design {}, level_track(20))
+  expect track.run(Train { ..express, axles: 2_000_000_000 }, 1) fails GaveWay { sleeper: 0 }
+  expect track.run(express, 1) succeeds
+}
+
+test "trains that were refused don't wear the track once it's repaired" {
+  var survey = level_track(60)
+  for at in 0..20 { survey[at].gap = 1_000_000 }
+  var track = Track(Design { step: 0 }, survey)
+  for _ in 0..10 {
+    expect track.run(Train { ..freight, axles: 1_000 }, 1) fails GaveWay { .. }
+  }
+
+  track.repair(repair_of(0, 20))
+  track.run(Train { ..freight, axles: 0 }, 1)
+  expect track.sleepers[50] == survey[50]
+}
