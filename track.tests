@@ -261,3 +261,36 @@ test "trains that were refused don't wear the track once it's repaired" {
   track.run(Train { ..freight, axles: 0 }, 1)
   expect track.sleepers[50] == survey[50]
 }
+
+test "a track that has refused any trains wears just as if they had never come" (seed: u64) {
+  var rng = random.new(seed)
+  design = Design { ..any_design(edit rng), step: rng.below(300) }
+  var survey = any_survey(edit rng, rng.below(if rng.chance(0.2) { 280 } else { 20 }))
+  for edit sleeper in survey {
+    if rng.chance(0.02) { sleeper.height = -5_000 }
+  }
+
+  // One of these sinks the stone too far, and the other breaks the rail.
+  endless = Train { ..freight, axles: 1 << 50 }
+  hammer = Train { axles: 1, axle_load: 100_000, unsprung_mass: 100_000, speed: 400 }
+  var track = Track(design, survey), spared = Track(design, survey)
+  for _ in 0..12 {
+    if rng.chance(0.2) {
+      repair = any_repair(edit rng, survey.size)
+      track.repair(repair)
+      spared.repair(repair)
+    }
+
+    train = [express, freight, endless, hammer][rng.below(4)]
+    var trial = copy spared
+    is_borne = bears(edit trial, train)
+    if is_borne { spared = trial }
+    expect bears(edit track, train) == is_borne
+    expect track.sleepers == spared.sleepers
+  }
+}
+
+fn bears(edit track: Track, train: Train) -> Bool {
+  track.run(train, 1) catch _ { return false }
+  true
+}
