@@ -27,4 +27,4 @@
 - A repair's life is judged after each day's trains, and after the machines on a day with visits. Only sleepers in its own stretch count.
 - A visit on a later day to any of a repair's sleepers ends that repair's life as reworked. Visits on the same day are judged together.
 - A plan with a visit that's off the track is refused, even if the visit falls after the plan's end.
-- The track gives way if a wheel's force would pass 10 MN, a gap one meter, or the stone's level 10 km below the datum. A run then stops, and keeps the settlement that had shown. A forecast returns only the day and the sleeper.
+- The track gives way if a wheel's force would pass 10 MN, a gap one meter, or the stone's level 10 km below the datum. A run then stops. The trains before have worn the track, and the one that it gave way under counts for nothing. A forecast returns only the day and the sleeper.

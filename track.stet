@@ -45,18 +45,38 @@ export fn Track.run(edit self, train: Train, times: Size) fails GaveWay {
   // Passing trains never undo settlement, and never move a bridge.
   claim have_only_sunk(old @sleepers, @sleepers)
 
-  for _ in 0..times {
-    @gathered += @wear.count(@design, train)
-    if @gathered >= F64(@design.step) or @wear.is_full() { @settle() }
+  for _ in 0..times { @run_one(train) }
+}
+
+fn Track.run_one(edit self, train: Train) {
+  claim have_only_sunk(old @sleepers, @sleepers)
+
+  // A train that's refused wears nothing, either now or later.
+  claim if fails {
+    identical(self, Track { ..old self, wear: @wear }) and @wear.has_same_count(old @wear)
+  }
+
+  gathered = @gathered + @wear.count(@design, train)
+  if gathered < F64(@design.step) and not @wear.is_full() {
+    @gathered = gathered
+    return
+  }
+
+  @settle() catch e {
+    @wear.take_back(train)
+    fail e
   }
 }
 
-// Puts the settlement that has gathered into the profile.
+// Puts the settlement that has gathered into the profile, or else changes nothing.
 fn Track.settle(edit self) {
   claim have_only_sunk(old @sleepers, @sleepers)
 
-  @wear.collect(edit @owed)
-  sink_stone(edit @sleepers, edit @owed)
+  var owed = copy @owed
+  @wear.add_up(edit owed)
+  sink_stone(edit @sleepers, edit owed)
+  @owed = owed
+  @wear.start_count()
   sag_rail(@design, @rail, edit @sleepers)
   @wear.notice(@sleepers, @design.step)
   @gathered = 0.0

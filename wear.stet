@@ -17,7 +17,7 @@ const max_kinds = 256
 pub type Wear { sections: List<Section>, passed: Map<Train, Tally> }
 
 // How often a train has passed, and the most that it settles any sleeper each time.
-data Tally { times: Int, deepest: F64 }
+data Tally { times: Int, deepest: F64 } where times >= 1
 
 type Section {
   stretch: Stretch,
@@ -58,6 +58,11 @@ pub spec fn Wear.remembers_truly(self, design: Design) -> Bool {
   }
 }
 
+// Whether the same trains are waiting to be added up, each as many times.
+pub spec fn Wear.has_same_count(self, other: Wear) -> Bool {
+  every train: Train { identical(@passed.get(train), other.passed.get(train)) }
+}
+
 pub fn Wear.new(sleepers: [Sleeper]) -> Wear {
   claim result.is_fresh(sleepers, 0)
 
@@ -94,17 +99,31 @@ pub fn Wear.count(edit self, design: Design, train: Train) -> F64 {
   deepest
 }
 
+// Undoes the last count of a train.
+pub fn Wear.take_back(edit self, train: Train) {
+  if @passed[train].times == 1 { @passed.swap_remove(train) } else { @passed[train].times -= 1 }
+}
+
 pub fn Wear.is_full(self) -> Bool { @passed.size >= max_kinds }
 
 // Adds the settlement from the trains that were counted to `owed`, and starts a new count.
 pub fn Wear.collect(edit self, edit owed: [F64]) {
-  for edit section in @sections {
+  @add_up(edit owed)
+  @start_count()
+}
+
+pub fn Wear.add_up(self, edit owed: [F64]) {
+  for section in @sections {
     for train, tally in @passed {
       for i, rate in section.rates[train].each {
         owed[section.stretch.start + i] += F64(tally.times) * rate
       }
     }
+  }
+}
 
+pub fn Wear.start_count(edit self) {
+  for edit section in @sections {
     if section.rates.size > max_kinds { section.rates.clear() }
   }
 
