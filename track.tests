@@ -294,3 +294,13 @@ fn bears(edit track: Track, train: Train) -> Bool {
   track.run(train, 1) catch _ { return false }
   true
 }
+
+test "a long train uses up the stone's looseness as it goes" {
+  // A heavy-haul train on soft ground that has just been repacked, whole and wagon by wagon.
+  survey = List.filled(20, Sleeper { height: 0, stiffness: 15_000, looseness: 5_000 })
+  wagon = Train { axles: 4, axle_load: 32_000, unsprung_mass: 2_000, speed: 70 }
+  var whole = Track(Design { step: 0 }, survey), split = Track(Design { step: 0 }, survey)
+  whole.run(Train { ..wagon, axles: 1_000 }, 1)
+  split.run(wagon, 250)
+  expect (whole.sleepers[9].height - split.sleepers[9].height).abs() <= 1
+}
