@@ -304,3 +304,24 @@ test "a long train uses up the stone's looseness as it goes" {
   split.run(wagon, 250)
   expect (whole.sleepers[9].height - split.sleepers[9].height).abs() <= 1
 }
+
+test "even track settles the same however its axles are divided into trains" (seed: u64) {
+  var rng = random.new(seed)
+  design = any_design(edit rng)
+  sleeper = Sleeper {
+    height: 0,
+    stiffness: 15_000 + rng.below(60_000),
+    looseness: rng.below(5_000),
+  }
+
+  var whole = Track(design, List.filled(3, sleeper)), split = copy whole, total = 0
+  for _ in 0..8 {
+    axles = rng.below(500)
+    split.run(Train { ..freight, axles }, 1)
+    total += axles
+  }
+
+  // Each part meets a looseness that's rounded to a micrometer.
+  whole.run(Train { ..freight, axles: total }, 1)
+  expect (whole.sleepers[1].height - split.sleepers[1].height).abs() <= 8
+}
