@@ -4,7 +4,7 @@
 import random
 import ./design { Design, Stone }
 import ./samples { all_squeezes }
-import ./settle { Rail, sag_rail, settlement_per_axle, sink_stone }
+import ./settle { Rail, sag_rail, settlement, sink_stone }
 import ./survey { Sleeper, Stretch }
 import ./tamper { Repair, tamp }
 import ./wheels { Train }
@@ -18,7 +18,7 @@ pub fn PlainTrack.new(design: Design, survey: [Sleeper]) -> PlainTrack {
 // Bends the whole rail afresh for the train.
 pub fn PlainTrack.run(edit self, train: Train) {
   for at, squeeze in all_squeezes(@design, train, @sleepers) {
-    @owed[at] += F64(train.axles) * settlement_per_axle(@design.stone, @sleepers[at], squeeze)
+    @owed[at] += settlement(@design.stone, @sleepers[at], squeeze, train.axles)
   }
 
   sink_stone(edit @sleepers, edit @owed)

@@ -3,13 +3,21 @@
 import ./design { Design, Stone }
 import ./survey { Depth, GaveWay, Height, Sleeper, Stretch, have_only_sunk, max_depth, max_height }
 
-// How many micrometers one axle settles a sleeper's stone, if it presses the ground down by
+// How many micrometers some axles settle a sleeper's stone, if each presses the ground down by
 // `squeeze` micrometers. This is Guérin's power law, with a term for loose stone.
-pub fn settlement_per_axle(stone: Stone, sleeper: Sleeper, squeeze: F64) -> F64 {
+pub fn settlement(stone: Stone, sleeper: Sleeper, squeeze: F64, axles: Size) -> F64 {
   if sleeper.is_on_bridge { return 0.0 }
 
-  boost = 1.0 + stone.loose_boost * F64(sleeper.looseness) / 1_000.0
-  1e-6 * stone.rate * boost * (squeeze / 1_000.0).pow(stone.exponent)
+  if_firm = 1e-6 * F64(axles) * stone.rate * (squeeze / 1_000.0).pow(stone.exponent)
+  extra = stone.loose_boost * F64(sleeper.looseness) / 1_000.0
+  decay = stone.loose_boost * if_firm / 1_000.0
+  if extra == 0.0 or decay == 0.0 { return if_firm }
+
+  // Settling uses up looseness. So as t goes from 0 to `decay`, the stone settles
+  // (1 + extra) × e^-t times as fast as firm stone, until that has fallen to 1.
+  while_loose = min(decay, extra.log1p())
+  mean_boost = ((1.0 + extra) * -(-while_loose).expm1() + (decay - while_loose)) / decay
+  if_firm * mean_boost
 }
 
 // Lowers the stone under each sleeper by the whole micrometers that it's owed, and leaves the

@@ -21,18 +21,30 @@ test "settlement goes as a power of the squeeze, and is faster in loose stone" {
     (firm, 1_000.0, 0.003),
     (firm, 4_000.0, 0.096),
     (firm, 0.0, 0.0),
-    (Sleeper { ..firm, looseness: 2_000 }, 1_000.0, 0.123),
+    (Sleeper { ..firm, looseness: 2_000 }, 1_000.0, 0.122_996_310_074),  // 0.123 at first.
     (Sleeper { ..firm, is_on_bridge: true }, 1_000.0, 0.0),
   )
 
-  expect (settlement_per_axle(Stone {}, sleeper, squeeze) - expected).abs() < 1e-12
+  expect (settlement(Stone {}, sleeper, squeeze, 1) - expected).abs() < 1e-12
 }
 
 test "a fitted stone's own constants are used" {
-  // 500 × 2³ × (1 + 4 × 0.5) is 12,000 micrometers for a million axles.
+  // 500 × 2³ × (1 + 4 × 0.5) is 12,000 micrometers for a million axles, as the first arrives.
   stone = Stone { rate: 500.0, exponent: 3.0, loose_boost: 4.0 }
   sleeper = Sleeper { ..level_track(1)[0], looseness: 500 }
-  expect (settlement_per_axle(stone, sleeper, 2_000.0) - 0.012).abs() < 1e-12
+  expect (settlement(stone, sleeper, 2_000.0, 1) - 0.011_999_904_001).abs() < 1e-12
+}
+
+test "stone with any constants settles no less than firm stone, and at most its looseness more" (
+  stone: Stone,
+  sleeper: Sleeper,
+  squeeze: u16,
+  axles: Size,
+) {
+  firm = settlement(stone, Sleeper { ..sleeper, looseness: 0 }, F64(squeeze), axles)
+  rounding = 1e-12 * (1.0 + firm + F64(sleeper.looseness))
+  quick = settlement(stone, sleeper, F64(squeeze), axles) - firm
+  expect -rounding <= quick <= F64(sleeper.looseness) + rounding
 }
 
 test "settling uses up looseness, and keeps what's less than a micrometer for later" {

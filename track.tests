@@ -65,12 +65,13 @@ test "a repaired dip comes back where it was, quickly at first" {
 }
 
 test "the first train after a repair runs on the loose stone that it left" {
-  // Firm stone would settle 0.0383 micrometers. A millimeter of looseness makes that 21 times more.
+  // Firm stone would settle 3.83 micrometers. A millimeter of looseness starts it 21 times as
+  // fast, which comes to 1,050 × (1 - e^(-0.02 × 3.83)) = 77.4.
   var track = Track(Design { step: 0 }, level_track(20))
   track.run(express, 1)
   track.repair(repair_of(0, 20))
   track.run(Train { ..express, axles: 4_000 }, 1)
-  expect track.sleepers.all(one => one.height == -80 and one.looseness == 920)
+  expect track.sleepers.all(one => one.height == -77 and one.looseness == 923)
 }
 
 test "a repair that's off the track, or backward, is refused" {

@@ -4,7 +4,7 @@
 // sections, and each remembers what a train does to it until it has moved by more than a step.
 
 import ./design { Design }
-import ./settle { settlement_per_axle }
+import ./settle { settlement }
 import ./survey { Depth, GaveWay, Sleeper, Stretch }
 import ./wheels { Train, influence, peak_squeezes }
 
@@ -172,7 +172,7 @@ fn find_rates(
   }
 
   each = List.filled_by(squeezes.size, i => {
-    F64(train.axles) * settlement_per_axle(design.stone, seen[own.start + i], squeezes[i])
+    settlement(design.stone, seen[own.start + i], squeezes[i], train.axles)
   })
 
   Rates { each, deepest: each.max() else panic("no section is empty") }

@@ -51,7 +51,7 @@ test "a section feels the ground 17 sleepers past its edge" {
   expect (squeeze - alike).abs() > 1.0
 
   var wear = Wear(survey)
-  expected = F64(express.axles) * settlement_per_axle(Design {}.stone, survey[edge], squeeze)
+  expected = settlement(Design {}.stone, survey[edge], squeeze, express.axles)
   expect (owed_for_a_train(edit wear, 160)[edge] / expected - 1.0).abs() < 1e-9
 }
 
