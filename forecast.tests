@@ -194,3 +194,10 @@ test "a forecast carries on from a used track, with its kinks and what it's owed
 
   expect found.reports[0].profile == track.sleepers
 }
+
+test "two repairs that meet on a bridge don't rework each other" {
+  var survey = level_track(30)
+  for at in 12..18 { survey[at].is_on_bridge = true }
+  plan = plan_of(9, [visit(0, repair_of(0, 18)), visit(1, repair_of(12, 30))])
+  expect forecast(Track(Design {}, survey), plan).lives[0] == Life { days: 9, ending: :holding }
+}
