@@ -201,3 +201,26 @@ test "two repairs that meet on a bridge don't rework each other" {
   plan = plan_of(9, [visit(0, repair_of(0, 18)), visit(1, repair_of(12, 30))])
   expect forecast(Track(Design {}, survey), plan).lives[0] == Life { days: 9, ending: :holding }
 }
+
+test "a repair is reworked just when a later machine repacks some of it" (seed: u64) {
+  var rng = random.new(seed)
+  survey = level_track(12).map(sleeper => Sleeper { ..sleeper, is_on_bridge: rng.chance(0.5) })
+  track = Track(Design {}, survey)
+  plan = any_plan(edit rng, survey.size)
+  for i, life in forecast(track, plan).lives {
+    (made, own) = (plan.visits[i].day, plan.visits[i].repair.stretch)
+
+    // What a machine works on is found by letting it loose on firm track.
+    var end = plan.days
+    for later in plan.visits.filter(one => one.day > made) {
+      var tried = copy track
+      tried.repair(later.repair)
+      if tried.sleepers[own.start..own.end] != survey[own.start..own.end] {
+        end = min(end, later.day)
+      }
+    }
+
+    expect (life.ending is :reworked) == (end < plan.days)
+    expect life.days == max(end - made, 0)
+  }
+}
