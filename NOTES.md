@@ -25,6 +25,6 @@
 - A survey shows the rail at rest, however many sleepers hang in a row. Its weight doesn't close a surveyed gap, which only narrows as far as the neighbors sink. A gap on a bridge never changes.
 - In a forecast, each day has its visits first, and then each service's trains in the order given. A service of one train a week runs on days 6, 13 and so on.
 - A repair's life is judged after each day's trains, and after the machines on a day with visits. Only sleepers in its own stretch count.
-- A visit on a later day to any of a repair's sleepers ends that repair's life as reworked. Visits on the same day are judged together.
+- A visit on a later day to any of a repair's sleepers, other than those on a bridge, ends that repair's life as reworked. Visits on the same day are judged together.
 - A plan with a visit that's off the track is refused, even if the visit falls after the plan's end.
 - The track gives way if a wheel's force would pass 10 MN, a gap one meter, or the stone's level 10 km below the datum. A run then stops. The trains before have worn the track, and the one that it gave way under counts for nothing. A forecast returns only the day and the sleeper.

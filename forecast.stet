@@ -150,18 +150,22 @@ fn run_trains(services: [Service], day: Size, edit track: Track) {
   for service in services { track.run(service.train, service.trains_on(day)) }
 }
 
-// Returns, for each sleeper, whether one of the day's visits covers it.
-fn sleepers_worked(visits: [Visit], day: Size, track_size: Size) -> List<Bool> {
-  claim result.size == track_size and marks_work(result, visits, day)
+// Returns, for each sleeper, whether one of the day's visits works on it.
+fn sleepers_worked(visits: [Visit], day: Size, sleepers: [Sleeper]) -> List<Bool> {
+  claim marks_work(result, sleepers, visits, day)
 
-  var worked = List.filled(track_size, false)
-  for visit in visits {
+  var covered = List.filled(sleepers.size, false)
+  for i, visit in visits {
+    invariant every at in 0..covered.size {
+      covered[at] == any one in visits[..i] { one.works_on(at, day, day + 1) }
+    }
+
     if visit.day == day {
-      worked[visit.repair.stretch.start..visit.repair.stretch.end].fill(true)
+      covered[visit.repair.stretch.start..visit.repair.stretch.end].fill(true)
     }
   }
 
-  worked
+  List.filled_by(sleepers.size, at => covered[at] and not sleepers[at].is_on_bridge)
 }
 
 // Starts the lives of the day's repairs, and ends those that they've disturbed.
@@ -171,7 +175,7 @@ fn judge_morning(plan: Plan, day: Size, sleepers: [Sleeper], edit lives: [Life])
     is_judged((old lives)[k], lives[k], one, plan, day, sleepers)
   }
 
-  worked = sleepers_worked(plan.visits, day, sleepers.size)
+  worked = sleepers_worked(plan.visits, day, sleepers)
   for i, visit in plan.visits {
     stretch = visit.repair.stretch
     if visit.day == day {
@@ -179,7 +183,6 @@ fn judge_morning(plan: Plan, day: Size, sleepers: [Sleeper], edit lives: [Life])
       lives[i] = Life { days: 0, ending: if has_worked { :holding } else { :ineffective } }
     } else if lives[i].ending is :holding {
       is_reworked = worked[stretch.start..stretch.end].has(true)
-      proof marks_show_work(worked, plan.visits, stretch, day)
       if is_reworked {
         lives[i].ending = :reworked
       } else if not is_clear(sleepers, plan.limits, stretch) {

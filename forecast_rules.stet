@@ -88,34 +88,36 @@ spec fn last_as_said(lives: [Life], start: Track, plan: Plan) -> Bool {
   }
 }
 
-spec fn share_a_sleeper(one: Stretch, other: Stretch) -> Bool {
-  max(one.start, other.start) < min(one.end, other.end)
+// Whether one of a day's visits works on a sleeper. A machine only passes over a bridge.
+spec fn is_repacked(sleepers: [Sleeper], visits: [Visit], at: Int, day: Int) -> Bool {
+  0 <= at < sleepers.size
+    and not sleepers[at].is_on_bridge
+    and any visit in visits { visit.works_on(at, day, day + 1) }
 }
 
 // Whether one of a day's visits works on some of a stretch.
-spec fn is_worked(visits: [Visit], stretch: Stretch, day: Int) -> Bool {
-  any visit in visits {
-    visit.day == day and share_a_sleeper(visit.repair.stretch, stretch)
-  }
+spec fn is_worked(sleepers: [Sleeper], visits: [Visit], stretch: Stretch, day: Int) -> Bool {
+  any at in stretch.start..stretch.end { is_repacked(sleepers, visits, at, day) }
 }
 
 // Whether a life's ending is what happened when it ended, once the plan has run for `days` days.
 spec fn is_explained(life: Life, visit: Visit, start: Track, plan: Plan, days: Int) -> Bool {
   stretch = visit.repair.stretch
   end = visit.day + life.days
-  (every day in visit.day + 1..end { not is_worked(plan.visits, stretch, day) })
+  (every day in visit.day + 1..end { not is_worked(start.sleepers, plan.visits, stretch, day) })
     and match life.ending {
       :not_made => life.days == 0 and visit.day >= days
       :holding => life.days > 0 and end == days
       :ineffective =>
         life.days == 0 and end < days and not is_good_morning(start, plan, stretch, end)
-      :reworked => life.days > 0 and end < days and is_worked(plan.visits, stretch, end)
+      :reworked =>
+        life.days > 0 and end < days and is_worked(start.sleepers, plan.visits, stretch, end)
       :restricted => end < days
         and if life.days == 0 {
           is_good_morning(start, plan, stretch, end)
             and not is_good_after(start, plan, stretch, end + 1)
         } else {
-          not is_worked(plan.visits, stretch, end)
+          not is_worked(start.sleepers, plan.visits, stretch, end)
             and not (is_good_morning(start, plan, stretch, end)
               and is_good_after(start, plan, stretch, end + 1))
         }
@@ -241,7 +243,8 @@ spec fn is_judged(
   if visit.day == day {
     after.days == 0
       and if is_good { after.ending is :holding } else { after.ending is :ineffective }
-  } else if before.ending is :holding and is_worked(plan.visits, visit.repair.stretch, day) {
+  } else if before.ending is :holding
+      and is_worked(sleepers, plan.visits, visit.repair.stretch, day) {
     after.days == before.days and after.ending is :reworked
   } else if before.ending is :holding and not is_good {
     after.days == before.days and after.ending is :restricted
@@ -262,24 +265,9 @@ spec fn is_aged(before: Life, after: Life, is_good: Bool) -> Bool {
 }
 
 // Whether `worked` marks just the sleepers that a day's visits work on.
-spec fn marks_work(worked: [Bool], visits: [Visit], day: Int) -> Bool {
-  every at in 0..worked.size {
-    worked[at] == any visit in visits { visit.works_on(at, day, day + 1) }
-  }
-}
-
-proof fn marks_show_work(worked: [Bool], visits: [Visit], stretch: Stretch, day: Int) {
-  require marks_work(worked, visits, day), stretch.start <= stretch.end <= worked.size
-  claim worked[stretch.start..stretch.end].has(true) == is_worked(visits, stretch, day)
-
-  prove every visit in visits {
-    if visit.day == day and share_a_sleeper(visit.repair.stretch, stretch) {
-      worked[stretch.start..stretch.end].has(true)
-    }
-  } by {
-    shared = max(visit.repair.stretch.start, stretch.start)
-    prove visit.works_on(shared, day, day + 1)
-  }
+spec fn marks_work(worked: [Bool], sleepers: [Sleeper], visits: [Visit], day: Int) -> Bool {
+  worked.size == sleepers.size
+    and every at in 0..worked.size { worked[at] == is_repacked(sleepers, visits, at, day) }
 }
 
 proof fn follows_a_day_more(
