@@ -326,3 +326,9 @@ test "even track settles the same however its axles are divided into trains" (se
   whole.run(Train { ..freight, axles: total }, 1)
   expect (whole.sleepers[1].height - split.sleepers[1].height).abs() <= 8
 }
+
+test "a bridge at the lowest height doesn't give way for having a gap" {
+  deck = Sleeper { height: -10_000_000_000, stiffness: 200_000, is_on_bridge: true, gap: 1 }
+  var track = Track(Design { step: 0 }, [deck, deck, deck])
+  expect track.run(express, 1) succeeds
+}
