@@ -27,6 +27,11 @@ pub fn sink_stone(edit sleepers: [Sleeper], edit owed: [F64]) {
   claim have_only_sunk(old sleepers, sleepers)
   claim if fails { sleepers == old sleepers }
 
+  // Track only gives way where it has stone that's settling.
+  claim if fails GaveWay { sleeper: at } {
+    at < sleepers.size and not sleepers[at].is_on_bridge and owed[at].floor().to_int() != 0
+  }
+
   var drops = List<Size>()
   for at, sleeper in sleepers {
     room = min(max_depth - sleeper.gap, sleeper.stone_level() + max_height)
