@@ -27,13 +27,22 @@ pub fn sink_stone(edit sleepers: [Sleeper], edit owed: [F64]) {
   claim have_only_sunk(old sleepers, sleepers)
   claim if fails { sleepers == old sleepers }
 
-  // Track only gives way where it has stone that's settling.
+  // Track only gives way where it has stone, and that would be out of range.
   claim if fails GaveWay { sleeper: at } {
-    at < sleepers.size and not sleepers[at].is_on_bridge and owed[at].floor().to_int() != 0
+    at < sleepers.size
+      and not sleepers[at].is_on_bridge
+      and if owed[at].floor().to_int() is some(due) {
+        sleepers[at].gap + due > max_depth or sleepers[at].stone_level() - due < -max_height
+      }
   }
 
   var drops = List<Size>()
   for at, sleeper in sleepers {
+    if sleeper.is_on_bridge {
+      drops.push(0)
+      continue
+    }
+
     room = min(max_depth - sleeper.gap, sleeper.stone_level() + max_height)
     drop = owed[at].floor().to_int() else fail GaveWay { sleeper: at }
     if drop > room { fail GaveWay { sleeper: at } }

@@ -332,3 +332,9 @@ test "a bridge at the lowest height doesn't give way for having a gap" {
   var track = Track(Design { step: 0 }, [deck, deck, deck])
   expect track.run(express, 1) succeeds
 }
+
+test "stone that's surveyed below the lowest height gives way before the rail can follow it" {
+  sunken = Sleeper { height: -9_999_999_999, stiffness: 60_000, gap: 2 }
+  var track = Track(Design { step: 0 }, [sunken, sunken])
+  expect track.run(express, 1) fails GaveWay { sleeper: 0 }
+}
