@@ -71,3 +71,13 @@ test "what's remembered stays bounded when every train has a weight of its own" 
     expect wear.passed.size < max_kinds and wear.sections[0].rates.size <= 2 * max_kinds
   }
 }
+
+test "a timetable with one train too many doesn't lose all that's remembered" {
+  var wear = Wear(level_track(1)), owed: List<F64> = [0.0]
+  for i in 0..257 {
+    _ = wear.count(Design {}, Train { ..express, axle_load: 17_000 + i })
+    wear.collect(edit owed)
+  }
+
+  expect wear.sections[0].rates.size == 256
+}
