@@ -10,9 +10,12 @@ import ./wheels { Train, influence, peak_squeezes }
 
 const section_size = 128
 
-// No more different trains than this are counted at once, or remembered from one count to the next.
-// That bounds the memory if every train has a weight of its own.
+// No more different trains than this are counted at once.
 const max_kinds = 256
+
+// This bounds the memory if every train has a weight of its own. It's more than one count needs, or
+// each count would push out just the trains that come next.
+const max_remembered = 2 * max_kinds
 
 pub type Wear { sections: List<Section>, passed: Map<Train, Tally> }
 
@@ -89,6 +92,10 @@ pub fn Wear.count(edit self, design: Design, train: Train) -> F64 {
   var deepest = 0.0
   for edit section in @sections {
     if not section.rates.has(train) {
+      if section.rates.size >= max_remembered {
+        section.rates.swap_remove(section.spare_train(@passed))
+      }
+
       section.rates[train] = find_rates(design, train, section.stretch, section.first, section.seen)
     }
 
@@ -97,6 +104,12 @@ pub fn Wear.count(edit self, design: Design, train: Train) -> F64 {
 
   @passed[train] = Tally { times: 1, deepest }
   deepest
+}
+
+// Chooses a train to forget. A timetable comes round again, so one of the last to be added is
+// needed least soon.
+fn Section.spare_train(self, passed: Map<Train, Tally>) -> Train {
+  @rates.keys().last_where(train => not passed.has(train)) else panic("a full count is collected")
 }
 
 // Undoes the last count of a train.
@@ -122,13 +135,7 @@ pub fn Wear.add_up(self, edit owed: [F64]) {
   }
 }
 
-pub fn Wear.start_count(edit self) {
-  for edit section in @sections {
-    if section.rates.size > max_kinds { section.rates.clear() }
-  }
-
-  @passed.clear()
-}
+pub fn Wear.start_count(edit self) { @passed.clear() }
 
 // Forgets the rates of each section that has moved by more than `step` since they were found.
 pub fn Wear.notice(edit self, sleepers: [Sleeper], step: Depth) {

@@ -80,20 +80,20 @@ test "a timetable with one train too many doesn't lose all that's remembered" {
     wear.collect(edit owed)
   }
 
-  expect wear.sections[0].rates.size == 256
+  expect wear.sections[0].rates.size == 257
 }
 
 test "as many trains as fit are remembered, and the latest are among them" (seed: u64) {
   var rng = random.new(seed)
   var wear = Wear(level_track(1)), owed: List<F64> = [0.0], met = Set<Train>()
-  kinds = 1 + rng.below(1_000)
-  for _ in 0..5 {
+  kinds = 1 + rng.below(2_000)
+  for _ in 0..8 {
     latest = List.filled_by(rng.below(257), _ => Train { ..express, axles: rng.below(kinds) })
     for train in latest { _ = wear.count(Design {}, train) }
     wear.collect(edit owed)
     met.extend(latest)
 
     remembered = wear.sections[0].rates
-    expect remembered.size == min(met.size, 256) and latest.all(train => remembered.has(train))
+    expect remembered.size == min(met.size, 512) and latest.all(train => remembered.has(train))
   }
 }
