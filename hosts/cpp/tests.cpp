@@ -84,6 +84,13 @@ static void a_cliff_gives_way() {
   EXPECT(track.profile()[2].height == 0);
 }
 
+static void a_track_carries_on_after_refusing_a_train() {
+  Track track(level_track(5));
+  EXPECT(thrown<GaveWay>([&] { track.run({2'000'000'000, 17'000, 1'800, 200}); }).has_value());
+  track.run(express, 2'000);
+  EXPECT(track.profile()[2].height == -50);
+}
+
 static void a_repair_lifts_to_its_limit_and_a_bad_one_throws() {
   auto survey = level_track(5);
   survey[2].height = -9'000;
@@ -136,6 +143,7 @@ int main() {
   empty_vectors_are_fine();
   a_number_out_of_range_throws_and_keeps_the_track();
   a_cliff_gives_way();
+  a_track_carries_on_after_refusing_a_train();
   a_repair_lifts_to_its_limit_and_a_bad_one_throws();
   forecasts_on_several_threads_agree_and_leave_the_track_alone();
   a_bad_plan_throws();

@@ -52,7 +52,8 @@ struct Stopped : std::runtime_error {
   using std::runtime_error::runtime_error;
 };
 
-// The track has left the range that can be simulated.
+// A train would take the track out of the range that can be simulated. The track is left as it was
+// before that train.
 struct GaveWay : std::runtime_error {
   int64_t sleeper;
   explicit GaveWay(int64_t at)
