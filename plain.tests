@@ -27,7 +27,9 @@ pub fn PlainTrack.run(edit self, train: Train) {
 
 pub fn PlainTrack.repair(edit self, repair: Repair) {
   tamp(@design.stone, repair, edit @sleepers)
-  @rail.forget_voids(repair.stretch)
+  for at, sleeper in @sleepers {
+    if repair.stretch.has(at) and not sleeper.is_on_bridge { @rail.voids[at] = 0 }
+  }
 }
 
 // A design that works out every train, with stone so weak that each one shows.

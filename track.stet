@@ -23,6 +23,7 @@ pub type Track {
 
 export fn Track.new(design: Design, survey: [Sleeper]) -> Track {
   claim result.sleepers == survey
+  claim result.rail.voids == survey.map(sleeper => sleeper.gap)
 
   Track {
     design,
@@ -44,6 +45,9 @@ export fn Track.profile(self) -> List<Sleeper> {
 export fn Track.run(edit self, train: Train, times: Size) fails GaveWay {
   // Passing trains never undo settlement, and never move a bridge.
   claim have_only_sunk(old @sleepers, @sleepers)
+
+  // Nor do they make the track forget a void that the survey found.
+  claim @rail.voids == old @rail.voids
 
   for _ in 0..times { @run_one(train) }
 }
@@ -96,6 +100,14 @@ export fn Track.repair(edit self, repair: Repair) fails OffTrack {
   claim every at in 0..@sleepers.size {
     @sleepers[at].stone_level() >= (old @sleepers)[at].stone_level()
       and if @sleepers[at].is_on_bridge { @sleepers[at].height == (old @sleepers)[at].height }
+  }
+
+  // A surveyed void is forgotten where the machine packs it, and nowhere outside its stretch. One
+  // on a bridge makes no difference, since a gap there never changes.
+  claim if succeeds {
+    @rail.voids.size == (old @rail.voids).size and every at, void in old @rail.voids {
+      @rail.voids[at] == if repair.stretch.has(at) { 0 } else { void }
+    }
   }
 
   repair.check_fits(@sleepers.size)

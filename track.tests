@@ -1,7 +1,8 @@
 import random
+import ./limits { Limit, Restriction, find_restrictions }
 import ./plain { PlainTrack, any_design, any_repair, any_survey }
 import ./samples { dipped_track, express, freight, level_track, repair_of }
-import ./survey { twice_dip }
+import ./survey { Stretch, twice_dip }
 
 fn worn(survey: [Sleeper], train: Train, times: Size) -> List<Sleeper> {
   var track = Track(Design {}, survey)
@@ -242,6 +243,17 @@ test "a void narrows as its neighbors sink, and once it's packed it's forgotten"
   packed = track.profile()
   track.run(freight, 5_000)
   expect track.sleepers == worn(packed, freight, 5_000)
+}
+
+test "a repair far away doesn't let a surveyed void close" {
+  var survey = level_track(200)
+  for at in 95..106 { survey[at].gap = 5_000 }
+  var track = Track(Design {}, survey)
+  track.repair(each(repair_of(0, 20, 30_000), repair_of(180, 200, 30_000)))
+  track.run(freight, 1_000)
+  expect track.sleepers[100].gap > 4_900
+  expect find_restrictions(track.sleepers, [Limit { defect: :gap, size: 4_000, speed: 120 }])
+    == [Restriction { stretch: Stretch { start: 95, end: 106 }, speed: 120 }]
 }
 
 test "a train that was refused doesn't stop the trains after it" {
