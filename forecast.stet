@@ -32,7 +32,7 @@ pub type Ending =
   | ineffective
   // The stretch came to need a restriction.
   | restricted
-  // A visit on a later day worked on some of the stretch.
+  // Visits on later days had, between them, repacked at least half of its sleepers off a bridge.
   | reworked
   // The plan ended, and the repair was still good.
   | holding
@@ -84,9 +84,14 @@ export fn forecast(start: Track, plan: Plan) -> Forecast fails Problem {
 
   var track = copy start, reports = List<Report>()
   var lives = List.filled(plan.visits.size, Life { days: 0, ending: :not_made })
+
+  // The last day when a machine came over each sleeper. 0 also stands for never, since neither is
+  // later than any repair.
+  var last_visited = List.filled(start.sleepers.size, 0)
   for day in 0..plan.days {
     invariant track_after(start, plan, day) is some(now) and identical(now, track)
     invariant are_lives_so_far(lives, start, plan, day, track.sleepers)
+    invariant are_last_visits(last_visited, plan.visits, day)
     invariant are_reports_so_far(reports, start, plan, day)
     invariant lead_to(start.sleepers, reports, track.sleepers, plan.visits, day)
 
@@ -96,7 +101,8 @@ export fn forecast(start: Track, plan: Plan) -> Forecast fails Problem {
     spec dawn = track.sleepers
     make_visits(plan.visits, day, edit track)
     if plan.visits.any(visit => visit.day == day) {
-      judge_morning(plan, day, track.sleepers, edit lives)
+      mark_visits(plan.visits, day, edit last_visited)
+      judge_morning(plan, day, track.sleepers, last_visited, edit lives)
     }
 
     prove every i, visit in plan.visits {
@@ -150,40 +156,68 @@ fn run_trains(services: [Service], day: Size, edit track: Track) {
   for service in services { track.run(service.train, service.trains_on(day)) }
 }
 
-// Returns, for each sleeper, whether one of the day's visits works on it.
-fn sleepers_worked(visits: [Visit], day: Size, sleepers: [Sleeper]) -> List<Bool> {
-  claim marks_work(result, sleepers, visits, day)
+fn mark_visits(visits: [Visit], day: Size, edit last_visited: [Int]) {
+  claim every at in 0..last_visited.size {
+    last_visited[at]
+      == if any one in visits { one.works_on(at, day, day + 1) } {
+        day
+      } else {
+        (old last_visited)[at]
+      }
+  }
 
-  var covered = List.filled(sleepers.size, false)
   for i, visit in visits {
-    invariant every at in 0..covered.size {
-      covered[at] == any one in visits[..i] { one.works_on(at, day, day + 1) }
+    invariant every at in 0..last_visited.size {
+      last_visited[at]
+        == if any one in visits[..i] { one.works_on(at, day, day + 1) } {
+          day
+        } else {
+          (old last_visited)[at]
+        }
     }
 
     if visit.day == day {
-      covered[visit.repair.stretch.start..visit.repair.stretch.end].fill(true)
+      last_visited[visit.repair.stretch.start..visit.repair.stretch.end].fill(day)
     }
   }
-
-  List.filled_by(sleepers.size, at => covered[at] and not sleepers[at].is_on_bridge)
 }
 
-// Starts the lives of the day's repairs, and ends those that they've disturbed.
-fn judge_morning(plan: Plan, day: Size, sleepers: [Sleeper], edit lives: [Life]) {
+// Whether later days' machines have repacked at least half of a visit's stone, if it has any.
+fn Visit.is_half_redone(self, sleepers: [Sleeper], last_visited: [Int]) -> Bool {
+  var stone = 0, redone = 0
+  for at in @repair.stretch.start..@repair.stretch.end {
+    if sleepers[at].is_on_bridge { continue }
+    stone += 1
+    if last_visited[at] > @day { redone += 1 }
+  }
+
+  stone > 0 and 2 * redone >= stone
+}
+
+// Starts the lives of the day's repairs, and ends those that they've redone or disturbed.
+fn judge_morning(
+  plan: Plan,
+  day: Size,
+  sleepers: [Sleeper],
+  last_visited: [Int],
+  edit lives: [Life],
+) {
   require lives.size == plan.visits.size
+  proved require last_visited.size == sleepers.size,
+    are_last_visits(last_visited, plan.visits, day + 1)
   claim every k, one in plan.visits {
     is_judged((old lives)[k], lives[k], one, plan, day, sleepers)
   }
 
-  worked = sleepers_worked(plan.visits, day, sleepers)
   for i, visit in plan.visits {
     stretch = visit.repair.stretch
     if visit.day == day {
       has_worked = is_clear(sleepers, plan.limits, stretch)
       lives[i] = Life { days: 0, ending: if has_worked { :holding } else { :ineffective } }
     } else if lives[i].ending is :holding {
-      is_reworked = worked[stretch.start..stretch.end].has(true)
-      if is_reworked {
+      // Counting is slow, and only a visit to the stretch can change the answer.
+      is_visited = last_visited[stretch.start..stretch.end].has(day)
+      if is_visited and visit.is_half_redone(sleepers, last_visited) {
         lives[i].ending = :reworked
       } else if not is_clear(sleepers, plan.limits, stretch) {
         lives[i].ending = :restricted

@@ -202,25 +202,86 @@ test "two repairs that meet on a bridge don't rework each other" {
   expect forecast(Track(Design {}, survey), plan).lives[0] == Life { days: 9, ending: :holding }
 }
 
-test "a repair is reworked just when a later machine repacks some of it" (seed: u64) {
+fn tamping(day: Size, start: Size, end: Size) -> Visit { visit(day, repair_of(start, end, 30_000)) }
+
+// The lives in ten days with no trains.
+fn quiet_lives(survey: [Sleeper], visits: [Visit], limits: [Limit] = []) -> List<(Size, Ending)> {
+  plan = Plan { days: 10, services: [], visits, limits }
+  forecast(Track(Design {}, survey), plan).lives.map(life => (life.days, life.ending))
+}
+
+test "a repair outlives the next night's overlap" {
+  var survey = level_track(100)
+  for at in 46..55 { survey[at] = Sleeper { height: -8_000, stiffness: 25_000 } }
+  plan = Plan {
+    days: 1_000,
+    services: [Service { train: freight, per_week: 140 }],
+    visits: [tamping(0, 30, 70), tamping(1, each(69, 70), 100)],
+    limits: [Limit { defect: :dip(8), size: 7_000, speed: 60 }],
+  }
+
+  expect forecast(Track(Design {}, survey), plan).lives
+    == [Life { days: 203, ending: :restricted }, Life { days: 999, ending: :holding }]
+}
+
+test "half of a stretch is rework, and a sleeper less isn't" {
+  expect quiet_lives(level_track(100), [tamping(0, 10, 50), tamping(3, 31, 60)])
+    == [(10, :holding), (7, :holding)]
+  expect quiet_lives(level_track(100), [tamping(0, 10, 50), tamping(3, 30, 60)])
+    == [(3, :reworked), (7, :holding)]
+}
+
+test "later visits add up, and a sleeper counts once" {
+  visits = [tamping(0, 10, 50), tamping(2, 0, 20), tamping(4, 0, 20), tamping(6, 40, 60)]
+  expect quiet_lives(level_track(100), visits)
+    == [(6, :reworked), (2, :reworked), (6, :holding), (4, :holding)]
+}
+
+test "a visit on a repair's own day doesn't count toward rework" {
+  expect quiet_lives(level_track(100), [tamping(0, 10, 50), tamping(0, 0, 29), tamping(3, 40, 60)])
+    == [(10, :holding), (10, :holding), (7, :holding)]
+}
+
+test "only the sleepers off a bridge count, and a stretch with none is never reworked" {
+  var survey = level_track(100)
+  for at in 20..40 { survey[at].is_on_bridge = true }
+  visits = [tamping(0, 10, 50), tamping(0, 22, 38), tamping(2, 11, 40), tamping(5, 49, 60)]
+  expect quiet_lives(survey, visits)
+    == [(5, :reworked), (10, :holding), (8, :holding), (5, :holding)]
+}
+
+test "a restriction on a shared sleeper ends a life, unless it's reworked that morning" {
+  // The last machine lifts sleeper 4 toward the high one, which leaves only the shared 3 in a dip.
+  survey = sleepers_at([0, 0, 0, 0, 0, 30_000])
+  limits = [Limit { defect: :dip(1), size: 7_000, speed: 50 }]
+  (start, ending) = each((0, Ending.restricted), (2, Ending.reworked))
+  visits = [tamping(0, start, 4), tamping(2, 3, 4), tamping(2, 4, 5)]
+  expect quiet_lives(survey, visits, limits)[0] == (2, ending)
+}
+
+test "a repair is reworked just when later machines have repacked half of its stone" (seed: u64) {
   var rng = random.new(seed)
   survey = level_track(12).map(sleeper => Sleeper { ..sleeper, is_on_bridge: rng.chance(0.5) })
   track = Track(Design {}, survey)
   plan = any_plan(edit rng, survey.size)
   for i, life in forecast(track, plan).lives {
-    (made, own) = (plan.visits[i].day, plan.visits[i].repair.stretch)
-
-    // What a machine works on is found by letting it loose on firm track.
+    made = plan.visits[i].day
+    own = repacked_by(track, [plan.visits[i]])
     var end = plan.days
-    for later in plan.visits.filter(one => one.day > made) {
-      var tried = copy track
-      tried.repair(later.repair)
-      if tried.sleepers[own.start..own.end] != survey[own.start..own.end] {
-        end = min(end, later.day)
-      }
+    for day in reverse made + 1..plan.days {
+      later = repacked_by(track, plan.visits.filter(one => made < one.day <= day))
+      redone = own.count(at => later.has(at))
+      if not own.is_empty() and redone >= own.size - redone { end = day }
     }
 
     expect (life.ending is :reworked) == (end < plan.days)
     expect life.days == max(end - made, 0)
   }
+}
+
+// What some machines work on is found by letting them loose on firm track.
+fn repacked_by(firm: Track, visits: [Visit]) -> List<Int> {
+  var tried = copy firm
+  for one in visits { tried.repair(one.repair) }
+  List.filled_by(firm.sleepers.size, at => at).filter(at => tried.sleepers[at] != firm.sleepers[at])
 }

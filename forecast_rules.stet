@@ -88,36 +88,43 @@ spec fn last_as_said(lives: [Life], start: Track, plan: Plan) -> Bool {
   }
 }
 
-// Whether one of a day's visits works on a sleeper. A machine only passes over a bridge.
-spec fn is_repacked(sleepers: [Sleeper], visits: [Visit], at: Int, day: Int) -> Bool {
-  0 <= at < sleepers.size
-    and not sleepers[at].is_on_bridge
-    and any visit in visits { visit.works_on(at, day, day + 1) }
+// A machine only passes over a bridge, which has no stone.
+spec fn is_on_stone(sleepers: [Sleeper], at: Int) -> Bool {
+  0 <= at < sleepers.size and not sleepers[at].is_on_bridge
 }
 
-// Whether one of a day's visits works on some of a stretch.
-spec fn is_worked(sleepers: [Sleeper], visits: [Visit], stretch: Stretch, day: Int) -> Bool {
-  any at in stretch.start..stretch.end { is_repacked(sleepers, visits, at, day) }
+// Whether a visit repacks a sleeper on one of the days from `from` up to, but not including, `to`.
+spec fn is_repacked(sleepers: [Sleeper], visits: [Visit], at: Int, from: Int, to: Int) -> Bool {
+  is_on_stone(sleepers, at) and any visit in visits { visit.works_on(at, from, to) }
+}
+
+// Whether a repair has stone, and the visits after its own day have repacked at least half of that
+// by the time that `day`'s machines have left.
+spec fn is_reworked(sleepers: [Sleeper], visits: [Visit], made: Visit, day: Int) -> Bool {
+  own = range_list(made.repair.stretch.start, made.repair.stretch.end)
+  stone = own.count(at => is_on_stone(sleepers, at))
+  stone > 0
+    and 2 * own.count(at => is_repacked(sleepers, visits, at, made.day + 1, day + 1)) >= stone
 }
 
 // Whether a life's ending is what happened when it ended, once the plan has run for `days` days.
 spec fn is_explained(life: Life, visit: Visit, start: Track, plan: Plan, days: Int) -> Bool {
   stretch = visit.repair.stretch
   end = visit.day + life.days
-  (every day in visit.day + 1..end { not is_worked(start.sleepers, plan.visits, stretch, day) })
+  (every day in visit.day + 1..end { not is_reworked(start.sleepers, plan.visits, visit, day) })
     and match life.ending {
       :not_made => life.days == 0 and visit.day >= days
       :holding => life.days > 0 and end == days
       :ineffective =>
         life.days == 0 and end < days and not is_good_morning(start, plan, stretch, end)
       :reworked =>
-        life.days > 0 and end < days and is_worked(start.sleepers, plan.visits, stretch, end)
+        life.days > 0 and end < days and is_reworked(start.sleepers, plan.visits, visit, end)
       :restricted => end < days
         and if life.days == 0 {
           is_good_morning(start, plan, stretch, end)
             and not is_good_after(start, plan, stretch, end + 1)
         } else {
-          not is_worked(start.sleepers, plan.visits, stretch, end)
+          not is_reworked(start.sleepers, plan.visits, visit, end)
             and not (is_good_morning(start, plan, stretch, end)
               and is_good_after(start, plan, stretch, end + 1))
         }
@@ -243,8 +250,7 @@ spec fn is_judged(
   if visit.day == day {
     after.days == 0
       and if is_good { after.ending is :holding } else { after.ending is :ineffective }
-  } else if before.ending is :holding
-      and is_worked(sleepers, plan.visits, visit.repair.stretch, day) {
+  } else if before.ending is :holding and is_reworked(sleepers, plan.visits, visit, day) {
     after.days == before.days and after.ending is :reworked
   } else if before.ending is :holding and not is_good {
     after.days == before.days and after.ending is :restricted
@@ -264,10 +270,12 @@ spec fn is_aged(before: Life, after: Life, is_good: Bool) -> Bool {
   }
 }
 
-// Whether `worked` marks just the sleepers that a day's visits work on.
-spec fn marks_work(worked: [Bool], sleepers: [Sleeper], visits: [Visit], day: Int) -> Bool {
-  worked.size == sleepers.size
-    and every at in 0..worked.size { worked[at] == is_repacked(sleepers, visits, at, day) }
+// Whether each sleeper has the last of the first `days` days when a visit covered it, or else 0.
+spec fn are_last_visits(last_visited: [Int], visits: [Visit], days: Int) -> Bool {
+  every at, last in last_visited {
+    (last == 0 or (last < days and any visit in visits { visit.works_on(at, last, last + 1) }))
+      and every visit in visits { not visit.works_on(at, last + 1, days) }
+  }
 }
 
 proof fn follows_a_day_more(
