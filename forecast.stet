@@ -62,6 +62,20 @@ export fn forecast(start: Track, plan: Plan) -> Forecast fails Problem {
   // No life is cut short: each ends on the day, and for the reason, that it gives.
   claim if succeeds { are_explained(result.lives, start, plan, plan.days) }
 
+  // The surveyor is never told that a repair was redone on a day when none of its stone was.
+  claim if succeeds {
+    every i, visit in plan.visits {
+      if result.lives[i].ending is :reworked {
+        is_worked(
+          start.sleepers,
+          plan.visits,
+          visit.repair.stretch,
+          visit.day + result.lives[i].days,
+        )
+      }
+    }
+  }
+
   // Reports come on just the days that were asked for, and show the track as it was then.
   claim if succeeds { are_as_asked(result.reports, plan, 0, plan.days) }
   claim if succeeds { show_the_track(result.reports, start, plan) }
@@ -91,6 +105,7 @@ export fn forecast(start: Track, plan: Plan) -> Forecast fails Problem {
   for day in 0..plan.days {
     invariant track_after(start, plan, day) is some(now) and identical(now, track)
     invariant are_lives_so_far(lives, start, plan, day, track.sleepers)
+    invariant none_is_reworked(lives, start.sleepers, plan.visits, day - 1)
     invariant are_last_visits(last_visited, plan.visits, day)
     invariant are_reports_so_far(reports, start, plan, day)
     invariant lead_to(start.sleepers, reports, track.sleepers, plan.visits, day)
@@ -100,11 +115,13 @@ export fn forecast(start: Track, plan: Plan) -> Forecast fails Problem {
 
     spec dawn = track.sleepers
     make_visits(plan.visits, day, edit track)
+    proof compare_rework(start.sleepers, track.sleepers, plan.visits, day)
     if plan.visits.any(visit => visit.day == day) {
       mark_visits(plan.visits, day, edit last_visited)
       judge_morning(plan, day, track.sleepers, last_visited, edit lives)
     }
 
+    prove none_is_reworked(lives, start.sleepers, plan.visits, day)
     prove every i, visit in plan.visits {
       if lives[i].ending is :holding { is_good_morning(start, plan, visit.repair.stretch, day) }
     }
@@ -118,6 +135,15 @@ export fn forecast(start: Track, plan: Plan) -> Forecast fails Problem {
 
     judge_evening(plan, track.sleepers, edit lives)
     if plan.reports_after(day + 1) { reports.push(report(day + 1, track.sleepers, plan.limits)) }
+  }
+
+  prove every i, visit in plan.visits {
+    if lives[i].ending is :reworked {
+      is_worked(start.sleepers, plan.visits, visit.repair.stretch, visit.day + lives[i].days)
+    }
+  } by {
+    rework_takes_work(start.sleepers, plan.visits, visit, visit.day + lives[i].days)
+    rework_takes_work(start.sleepers, plan.visits, visit, visit.day)
   }
 
   if plan.days == 0 { reports.push(report(0, track.sleepers, plan.limits)) }
@@ -156,25 +182,12 @@ fn run_trains(services: [Service], day: Size, edit track: Track) {
   for service in services { track.run(service.train, service.trains_on(day)) }
 }
 
+// Notes the day at each sleeper that one of its visits covers.
 fn mark_visits(visits: [Visit], day: Size, edit last_visited: [Int]) {
-  claim every at in 0..last_visited.size {
-    last_visited[at]
-      == if any one in visits { one.works_on(at, day, day + 1) } {
-        day
-      } else {
-        (old last_visited)[at]
-      }
-  }
+  claim marks_day(old last_visited, last_visited, visits, day)
 
   for i, visit in visits {
-    invariant every at in 0..last_visited.size {
-      last_visited[at]
-        == if any one in visits[..i] { one.works_on(at, day, day + 1) } {
-          day
-        } else {
-          (old last_visited)[at]
-        }
-    }
+    invariant marks_day(old last_visited, last_visited, visits[..i], day)
 
     if visit.day == day {
       last_visited[visit.repair.stretch.start..visit.repair.stretch.end].fill(day)
@@ -184,8 +197,14 @@ fn mark_visits(visits: [Visit], day: Size, edit last_visited: [Int]) {
 
 // Whether later days' machines have repacked at least half of a visit's stone, if it has any.
 fn Visit.is_half_redone(self, sleepers: [Sleeper], last_visited: [Int]) -> Bool {
+  claim result == is_half_marked(sleepers, last_visited, self)
+
   var stone = 0, redone = 0
   for at in @repair.stretch.start..@repair.stretch.end {
+    invariant stone == range_list(@repair.stretch.start, at).count(k => is_on_stone(sleepers, k))
+    invariant redone == range_list(@repair.stretch.start, at)
+      .count(k => is_marked(sleepers, last_visited, k, @day))
+
     if sleepers[at].is_on_bridge { continue }
     stone += 1
     if last_visited[at] > @day { redone += 1 }
@@ -205,6 +224,7 @@ fn judge_morning(
   require lives.size == plan.visits.size
   proved require last_visited.size == sleepers.size,
     are_last_visits(last_visited, plan.visits, day + 1)
+  proved require none_is_reworked(lives, sleepers, plan.visits, day - 1)
   claim every k, one in plan.visits {
     is_judged((old lives)[k], lives[k], one, plan, day, sleepers)
   }
@@ -217,6 +237,8 @@ fn judge_morning(
     } else if lives[i].ending is :holding {
       // Counting is slow, and only a visit to the stretch can change the answer.
       is_visited = last_visited[stretch.start..stretch.end].has(day)
+      proof marks_show_rework(sleepers, last_visited, plan.visits, visit, day)
+      proof rework_takes_work(sleepers, plan.visits, visit, day)
       if is_visited and visit.is_half_redone(sleepers, last_visited) {
         lives[i].ending = :reworked
       } else if not is_clear(sleepers, plan.limits, stretch) {

@@ -98,6 +98,11 @@ spec fn is_repacked(sleepers: [Sleeper], visits: [Visit], at: Int, from: Int, to
   is_on_stone(sleepers, at) and any visit in visits { visit.works_on(at, from, to) }
 }
 
+// Whether one of a day's visits repacks some of a stretch.
+spec fn is_worked(sleepers: [Sleeper], visits: [Visit], stretch: Stretch, day: Int) -> Bool {
+  any at in stretch.start..stretch.end { is_repacked(sleepers, visits, at, day, day + 1) }
+}
+
 // Whether a repair has stone, and the visits after its own day have repacked at least half of that
 // by the time that `day`'s machines have left.
 spec fn is_reworked(sleepers: [Sleeper], visits: [Visit], made: Visit, day: Int) -> Bool {
@@ -270,11 +275,76 @@ spec fn is_aged(before: Life, after: Life, is_good: Bool) -> Bool {
   }
 }
 
+// Whether `after` has the day at each sleeper that one of its visits covers, and no other change.
+spec fn marks_day(before: [Int], after: [Int], visits: [Visit], day: Int) -> Bool {
+  after.size == before.size and every at, last in before {
+    after[at] == if any visit in visits { visit.works_on(at, day, day + 1) } { day } else { last }
+  }
+}
+
 // Whether each sleeper has the last of the first `days` days when a visit covered it, or else 0.
 spec fn are_last_visits(last_visited: [Int], visits: [Visit], days: Int) -> Bool {
   every at, last in last_visited {
     (last == 0 or (last < days and any visit in visits { visit.works_on(at, last, last + 1) }))
       and every visit in visits { not visit.works_on(at, last + 1, days) }
+  }
+}
+
+// Whether no repair that still holds had been reworked when `day`'s machines left.
+spec fn none_is_reworked(lives: [Life], sleepers: [Sleeper], visits: [Visit], day: Int) -> Bool {
+  lives.size == visits.size and every i, visit in visits {
+    if lives[i].ending is :holding { not is_reworked(sleepers, visits, visit, day) }
+  }
+}
+
+// Whether a sleeper has stone, and was last visited after `day`.
+spec fn is_marked(sleepers: [Sleeper], last_visited: [Int], at: Int, day: Int) -> Bool {
+  is_on_stone(sleepers, at) and at < last_visited.size and last_visited[at] > day
+}
+
+// What `is_reworked` comes to, when it's read from each sleeper's last visit.
+spec fn is_half_marked(sleepers: [Sleeper], last_visited: [Int], made: Visit) -> Bool {
+  own = range_list(made.repair.stretch.start, made.repair.stretch.end)
+  stone = own.count(at => is_on_stone(sleepers, at))
+  stone > 0 and 2 * own.count(at => is_marked(sleepers, last_visited, at, made.day)) >= stone
+}
+
+proof fn marks_show_rework(
+  sleepers: [Sleeper],
+  last_visited: [Int],
+  visits: [Visit],
+  made: Visit,
+  day: Int,
+) {
+  require last_visited.size == sleepers.size, are_last_visits(last_visited, visits, day + 1)
+  claim is_half_marked(sleepers, last_visited, made) == is_reworked(sleepers, visits, made, day)
+}
+
+// A repair only becomes reworked on a later day when some of its stone is repacked.
+proof fn rework_takes_work(sleepers: [Sleeper], visits: [Visit], made: Visit, day: Int) {
+  claim if day <= made.day { not is_reworked(sleepers, visits, made, day) }
+  claim if not is_worked(sleepers, visits, made.repair.stretch, day) {
+    is_reworked(sleepers, visits, made, day) == is_reworked(sleepers, visits, made, day - 1)
+  }
+}
+
+// Bridges stay where they are, so rework is the same on the track as it is now and as it began.
+// Nor does any begin on a day with no visits.
+proof fn compare_rework(start: [Sleeper], now: [Sleeper], visits: [Visit], day: Int) {
+  require now.size == start.size,
+    every at in 0..start.size { now[at].is_on_bridge == start[at].is_on_bridge }
+  claim every made in visits {
+    is_reworked(start, visits, made, day) == is_reworked(now, visits, made, day)
+      and is_reworked(start, visits, made, day - 1) == is_reworked(now, visits, made, day - 1)
+  }
+
+  claim every made in visits {
+    if is_reworked(start, visits, made, day) {
+      made.day < day
+        and (is_reworked(start, visits, made, day - 1) or any visit in visits { visit.day == day })
+    }
+  } by {
+    rework_takes_work(start, visits, made, day)
   }
 }
 
