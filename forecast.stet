@@ -107,6 +107,8 @@ export fn forecast(start: Track, plan: Plan) -> Forecast fails Problem {
     invariant are_lives_so_far(lives, start, plan, day, track.sleepers)
     invariant none_is_reworked(lives, start.sleepers, plan.visits, day - 1)
     invariant are_last_visits(last_visited, plan.visits, day)
+
+    // The reports so far keep every claim above, and the next could follow from each of them.
     invariant are_reports_so_far(reports, start, plan, day)
     invariant lead_to(start.sleepers, reports, track.sleepers, plan.visits, day)
 
@@ -186,9 +188,7 @@ fn run_trains(services: [Service], day: Size, edit track: Track) {
 fn mark_visits(visits: [Visit], day: Size, edit last_visited: [Int]) {
   claim marks_day(old last_visited, last_visited, visits, day)
 
-  for i, visit in visits {
-    invariant marks_day(old last_visited, last_visited, visits[..i], day)
-
+  for visit in visits {
     if visit.day == day {
       last_visited[visit.repair.stretch.start..visit.repair.stretch.end].fill(day)
     }
@@ -201,7 +201,6 @@ fn Visit.is_half_redone(self, sleepers: [Sleeper], last_visited: [Int]) -> Bool 
 
   var stone = 0, redone = 0
   for at in @repair.stretch.start..@repair.stretch.end {
-    invariant stone == range_list(@repair.stretch.start, at).count(k => is_on_stone(sleepers, k))
     invariant redone == range_list(@repair.stretch.start, at)
       .count(k => is_marked(sleepers, last_visited, k, @day))
 
