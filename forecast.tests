@@ -85,6 +85,18 @@ test "a lift next door that leaves a repair in a dip ends its life" {
   expect forecast(track, plan).lives[0] == Life { days: 2, ending: :restricted }
 }
 
+test "a repair that stops partway through a dip holds, with a restriction just outside it" {
+  // The dip is smooth until the machine leaves a kink at its bottom.
+  survey = sleepers_at(List.filled_by(61, at => 50 * (at - 30).pow(2)))
+  limits = [Limit { defect: :dip(1), size: 500, speed: 50 }]
+  expect find_restrictions(survey, limits).is_empty()
+
+  plan = Plan { days: 5, services: [], visits: [visit(0, repair_of(0, 30))], limits }
+  found = forecast(Track(Design {}, survey), plan)
+  expect found.lives == [Life { days: 5, ending: :holding }]
+  expect found.reports[0].restrictions.map(one => one.stretch) == [Stretch { start: 30, end: 31 }]
+}
+
 test "reports come as often as asked, and once at the end" {
   (days, report_every, expected) = each((7, 3, "[3, 6, 7]"), (6, 3, "[3, 6]"), (0, 1, "[0]"))
   found = forecast(wet_spot(), Plan { ..plan_of(days, []), report_every })

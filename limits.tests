@@ -46,6 +46,16 @@ test "a chord that would pass the track's end is shortened" {
   expect find_restrictions(sleepers_at([0, -5_000, 0, 0, 0]), rows) == [restriction(1, 2, 40)]
 }
 
+fn dip_around(bottom: Size) -> List<Sleeper> {
+  sleepers_at(List.filled_by(100, at => min(4_000 * (at - bottom).abs() - 20_000, 0)))
+}
+
+test "a dip at the track's end is missed, though it's found further in" {
+  rows = [Limit { defect: :dip(8), size: 8_000, speed: 60 }]
+  expect find_restrictions(dip_around(0), rows).is_empty()
+  expect find_restrictions(dip_around(50), rows) == [restriction(47, 54, 60)]
+}
+
 test "an empty track or an empty table has no restrictions" {
   expect find_restrictions([], dip_limits).is_empty()
   expect find_restrictions(level_track(5), []).is_empty()

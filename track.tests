@@ -29,6 +29,16 @@ test "soft ground makes a dip in level track" {
   expect twice_dip(worn(survey, freight, 2_000), 20, 12) / 2 > 3_000
 }
 
+test "only a gap row sees a short hollow that the rail spans" {
+  // Three sleepers have loose stone, which settles much further than the rest.
+  var survey = level_track(41)
+  for at in 19..22 { survey[at].looseness = 20_000 }
+  after = worn(survey, freight, 1_000)
+  expect find_restrictions(after, [Limit { defect: :dip(8), size: 1_000, speed: 60 }]).is_empty()
+  expect find_restrictions(after, [Limit { defect: :gap, size: 1_000, speed: 60 }])
+    == [Restriction { stretch: Stretch { start: 19, end: 22 }, speed: 60 }]
+}
+
 test "sleepers come to hang beside a bridge, which doesn't move" {
   var survey = level_track(30)
   for at in 0..6 { survey[at].is_on_bridge = true }
