@@ -16,6 +16,8 @@ None.
 10. A train that the track gives way under wears nothing, either then or later.
 11. A repair is called reworked just when later days' machines have redone at least half of its stone while it was still good.
 12. A void that the survey found is forgotten only where a repair packs it.
+13. A standing order's booked visits, added after the plan's own with the order taken away, give exactly the same reports, lives and counts. So every rule above holds of booked visits too.
+14. A shift never covers more sleepers than its length, books only where something is due, and never passes over a job that would fit in what's left.
 
 ## Other rules
 - The lift limit is for one visit, and each visit gives its own, so three passes on one day may lift three times as far. It limits how far the rail rises, so the stone under a hanging sleeper rises by its gap as well.
@@ -28,9 +30,20 @@ None.
 - A wheel's load is shared among its own sleeper and the 8 on each side. Over a longer run of hanging sleepers, the rail goes down until some of those touch.
 - The rail keeps the shape of the survey as its own, so a surveyed kink tends to come back after a repair. A new track that's made from a profile takes that as a fresh survey, and won't wear exactly as the old one would have.
 - A survey shows the rail at rest, however many sleepers hang in a row. Its weight doesn't close a surveyed gap, which only narrows as far as the neighbors sink. A gap on a bridge never changes.
-- In a forecast, each day has its visits first, and then each service's trains in the order given. A service of one train a week runs on days 6, 13 and so on.
-- A repair's life is judged after the day's machines, taken together, and after the day's trains, but not between one train and the next. It's judged only on its own stretch.
+- In a forecast, each day has its dated visits first, then the standing order's shift if there is one, and then each service's trains in the order given. A service of one train a week runs on days 6, 13 and so on.
+- A repair's life is judged after the day's machines, dated and booked taken together, and after the day's trains, but not between one train and the next. It's judged only on its own stretch.
 - A life ends as reworked on the day when visits on later days have, between them, repacked at least half of the sleepers of its stretch that aren't on a bridge. A sleeper counts once, however often it's repacked. Visits on the repair's own day or earlier don't count, and a stretch with no sleeper off a bridge is never reworked.
 - Until then the whole stretch is judged, shared sleepers included. If it's both reworked and restricted on one morning, it ends as reworked.
 - A plan with a visit that's off the track is refused, even if the visit falls after the plan's end.
-- The track gives way if a wheel's force would pass 10 MN, a gap one meter, or the stone's level 10 km below the datum. A run then stops, and keeps the wear of the trains before. A forecast returns only the day and the sleeper.
+- The track gives way if a wheel's force would pass 10 MN, a gap one meter, or the stone's level 10 km below the datum. A run then stops, and keeps the wear of the trains before. A forecast returns only the day and the sleeper, and none of what it had booked.
+- Every forecast has a count for each day: how many sleepers need a restriction after that day's trains.
+
+### A standing order
+- A plan has at most one. An interval or a length of 0 is refused, even if no shift falls within the plan.
+- A shift looks at the track once, after the day's dated visits, which use none of its length. Nothing is carried forward to the next.
+- A sleeper is due if a trigger applies to it or it needs a restriction, unless it's resting. One on a bridge is treated like the others.
+- It's resting if a visit, dated or booked, has covered it that day or in the rest's number of days before. Only the plan's visits count, so a repair made on the track before the forecast gives no rest.
+- Each due sleeper is taken with the margin on both sides, as far as the track goes, even over resting sleepers. Stretches that overlap or touch make one job.
+- A job longer than a shift is cut, from its start, into jobs of a shift's length and a remainder. Then any job with no due sleeper, or wholly on a bridge, is dropped.
+- Jobs are ranked by the lowest speed that the table requires at their due sleepers, and those that need no restriction come last. Ties go to the job nearest the start of the track.
+- In that order, each job that fits in what's left is booked whole. One that doesn't is passed over, and later ones may still fit. Sleepers on a bridge count toward the length.
