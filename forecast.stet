@@ -2,7 +2,10 @@
 
 part forecast_rules
 
-import ./limits { Limit, Restriction, are_needed, find_restrictions, is_clear, is_unrestricted }
+import ./limits {
+  Limit, Restriction, are_needed, count_restricted, find_restrictions, is_clear, is_unrestricted,
+  number_restricted,
+}
 import ./survey { Sleeper, Stretch, has_only_sunk, have_only_sunk }
 import ./tamper { OffTrack, Repair }
 import ./track { Track }
@@ -43,8 +46,13 @@ pub data Life { days: Size, ending: Ending }
 // The track after that many days of the plan.
 pub data Report { days: Size, profile: List<Sleeper>, restrictions: List<Restriction> }
 
-// There's a life for each of the plan's visits, in the same order.
-pub data Forecast { lives: List<Life>, reports: List<Report> }
+pub data Forecast {
+  // There's one for each of the plan's visits, in the same order.
+  lives: List<Life>,
+  reports: List<Report>,
+  // For each day, how many sleepers need a restriction after its trains.
+  counts: List<Size>,
+}
 
 // The track left the range that can be simulated. A plan of `day` days would end just before that.
 pub data Collapse { day: Size, sleeper: Size }
@@ -85,6 +93,9 @@ export fn forecast(start: Track, plan: Plan) -> Forecast fails Problem {
     every one in result.reports { are_needed(one.restrictions, one.profile, plan.limits) }
   }
 
+  // Each day has a count, of the sleepers that need a restriction after its trains.
+  claim if succeeds { are_counts(result.counts, start, plan, plan.days) }
+
   // A bridge never moves, and nothing rises except by a visit and within its lift limit.
   claim if succeeds { follow_on(start.sleepers, result.reports, plan.visits) }
 
@@ -96,17 +107,22 @@ export fn forecast(start: Track, plan: Plan) -> Forecast fails Problem {
     visit.repair.check_fits(start.sleepers.size) catch e { fail :off_track(e) }
   }
 
-  var track = copy start, reports = List<Report>()
+  var track = copy start, reports = List<Report>(), counts = List<Size>()
   var lives = List.filled(plan.visits.size, Life { days: 0, ending: :not_made })
 
   // The last day when a machine came over each sleeper. 0 also stands for never, since neither is
   // later than any repair.
   var last_visited = List.filled(start.sleepers.size, 0)
+
+  // Settlement shows in steps, so a quiet line goes for days without needing to be counted again.
+  var counted = List<Sleeper>(), count = 0
   for day in 0..plan.days {
     invariant track_after(start, plan, day) is some(now) and identical(now, track)
     invariant are_lives_so_far(lives, start, plan, day, track.sleepers)
     invariant none_is_reworked(lives, start.sleepers, plan.visits, day - 1)
     invariant are_last_visits(last_visited, plan.visits, day)
+    invariant are_counts(counts, start, plan, day)
+    invariant count == number_restricted(counted, plan.limits)
 
     // The reports so far keep every claim above, and the next could follow from each of them.
     invariant are_reports_so_far(reports, start, plan, day)
@@ -136,6 +152,12 @@ export fn forecast(start: Track, plan: Plan) -> Forecast fails Problem {
     proof lead_a_day_further(start.sleepers, reports, dawn, track.sleepers, plan.visits, day)
 
     judge_evening(plan, track.sleepers, edit lives)
+    if counted != track.sleepers {
+      counted = track.sleepers
+      count = count_restricted(counted, plan.limits)
+    }
+
+    counts.push(count)
     if plan.reports_after(day + 1) { reports.push(report(day + 1, track.sleepers, plan.limits)) }
   }
 
@@ -149,7 +171,7 @@ export fn forecast(start: Track, plan: Plan) -> Forecast fails Problem {
   }
 
   if plan.days == 0 { reports.push(report(0, track.sleepers, plan.limits)) }
-  Forecast { lives, reports }
+  Forecast { lives, reports, counts }
 }
 
 fn Plan.reports_after(self, days: Size) -> Bool {

@@ -1,6 +1,6 @@
 import random
 import ./design { Design }
-import ./plain { PlainTrack, any_design, any_repair, any_survey }
+import ./plain { PlainTrack, any_design, any_limit, any_repair, any_survey }
 import ./samples { dipped_track, express, freight, level_track, repair_of, sleepers_at }
 
 // A dip of 12 mm, over soft ground that will bring it back.
@@ -222,17 +222,25 @@ fn quiet_lives(survey: [Sleeper], visits: [Visit], limits: [Limit] = []) -> List
   forecast(Track(Design {}, survey), plan).lives.map(life => (life.days, life.ending))
 }
 
-test "a repair outlives the next night's overlap" {
+// The track and the traffic of README.md's example.
+fn soft_spot() -> Track {
   var survey = level_track(100)
   for at in 46..55 { survey[at] = Sleeper { height: -8_000, stiffness: 25_000 } }
-  plan = Plan {
+  Track(Design {}, survey)
+}
+
+fn freight_plan(visits: [Visit] = []) -> Plan {
+  Plan {
     days: 1_000,
     services: [Service { train: freight, per_week: 140 }],
-    visits: [tamping(0, 30, 70), tamping(1, each(69, 70), 100)],
+    visits,
     limits: [Limit { defect: :dip(8), size: 7_000, speed: 60 }],
   }
+}
 
-  expect forecast(Track(Design {}, survey), plan).lives
+test "a repair outlives the next night's overlap" {
+  plan = freight_plan([tamping(0, 30, 70), tamping(1, each(69, 70), 100)])
+  expect forecast(soft_spot(), plan).lives
     == [Life { days: 203, ending: :restricted }, Life { days: 999, ending: :holding }]
 }
 
@@ -296,4 +304,20 @@ fn repacked_by(firm: Track, visits: [Visit]) -> List<Int> {
   var tried = copy firm
   for one in visits { tried.repair(one.repair) }
   List.filled_by(firm.sleepers.size, at => at).filter(at => tried.sleepers[at] != firm.sleepers[at])
+}
+
+test "each day's count is of the sleepers that are restricted after its trains" (seed: u64) {
+  var rng = random.new(seed)
+  track = Track(any_design(edit rng), any_survey(edit rng, 12))
+  limits = List.filled_by(rng.below(4), _ => any_limit(edit rng))
+  plan = Plan { ..any_plan(edit rng, 12), limits }
+  found = forecast(track, plan)
+  expect found.counts.size == plan.days
+  for day, count in found.counts {
+    expect count == found.reports[day].restrictions.sum(one => one.stretch.end - one.stretch.start)
+  }
+}
+
+test "a wet spot that's never repaired has the same count every day" {
+  expect forecast(soft_spot(), freight_plan()).counts == List.filled(1_000, 7)
 }

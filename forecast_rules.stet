@@ -164,6 +164,14 @@ spec fn show_the_track(reports: [Report], start: Track, plan: Plan) -> Bool {
   }
 }
 
+// Whether there's a count for each of the first `days` days, of the track after that day's trains.
+spec fn are_counts(counts: [Size], start: Track, plan: Plan, days: Int) -> Bool {
+  counts.size == days and every day, count in counts {
+    track_after(start, plan, day + 1) is some(evening)
+      and count == number_restricted(evening.sleepers, plan.limits)
+  }
+}
+
 spec fn are_on_track(visits: [Visit], track_size: Int) -> Bool {
   every visit in visits {
     visit.repair.stretch.start <= visit.repair.stretch.end <= track_size

@@ -106,6 +106,24 @@ pub fn is_clear(sleepers: [Sleeper], limits: [Limit], stretch: Stretch) -> Bool 
   true
 }
 
+pub spec fn number_restricted(sleepers: [Sleeper], limits: [Limit]) -> Int {
+  range_list(0, sleepers.size).count(at => {
+    0 <= at < sleepers.size and not is_required(none, sleepers, limits, at)
+  })
+}
+
+// Returns how many sleepers need a restriction.
+pub fn count_restricted(sleepers: [Sleeper], limits: [Limit]) -> Size {
+  claim result == number_restricted(sleepers, limits)
+
+  var count = 0
+  for at in 0..sleepers.size {
+    if required_speed(sleepers, limits, at) is not none { count += 1 }
+  }
+
+  count
+}
+
 // Whether `found` is the one right list of restrictions for a profile.
 pub spec fn are_needed(found: [Restriction], sleepers: [Sleeper], limits: [Limit]) -> Bool {
   are_apart(found, sleepers.size)

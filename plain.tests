@@ -3,6 +3,7 @@
 
 import random
 import ./design { Design, Stone }
+import ./limits { Defect, Limit }
 import ./samples { all_squeezes }
 import ./settle { Rail, sag_rail, settlement, sink_stone }
 import ./survey { Sleeper, Stretch }
@@ -63,4 +64,18 @@ pub fn any_repair(edit rng: random.Rng, track_size: Size) -> Repair {
   (one, other) = (rng.below(track_size + 1), rng.below(track_size + 1))
   stretch = Stretch { start: min(one, other), end: max(one, other) }
   Repair { stretch, lift_limit: rng.below(3_000), chord: rng.below(12) }
+}
+
+pub fn any_defect(edit rng: random.Rng) -> Defect {
+  reach = 1 + rng.below(3)
+  match rng.below(3) {
+    0 => :dip(reach)
+    1 => :hump(reach)
+    else => :gap
+  }
+}
+
+// There are few speeds, so that they often tie, and they include both ends of the range.
+pub fn any_limit(edit rng: random.Rng) -> Limit {
+  Limit { defect: any_defect(edit rng), size: rng.below(1_500), speed: 500 * rng.below(3) }
 }

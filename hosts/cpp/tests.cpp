@@ -119,6 +119,7 @@ static void forecasts_on_several_threads_agree_and_leave_the_track_alone() {
     EXPECT(found.lives.at(0).days == 80 && found.lives[0].ending == trackbed_Ending_holding);
     EXPECT(found.reports.size() == 2 && found.reports[0].days == 100);
     EXPECT(found.reports[0].restrictions.size() == 1 && found.reports[1].restrictions.empty());
+    EXPECT(found.counts.size() == 200 && found.counts[119] == 1 && found.counts[120] == 0);
     EXPECT(found.reports[1].profile[150].height == own.reports[1].profile[150].height);
   }
   EXPECT(track.profile()[150].height == -9'000);

@@ -45,6 +45,7 @@ struct Report {
 struct Forecast {
   std::vector<Life> lives;  // One for each of the plan's visits, in the same order.
   std::vector<Report> reports;
+  std::vector<int64_t> counts = {};  // How many sleepers need a restriction after each day's trains.
 };
 
 // A number was outside its range, which changes nothing, or the library ran out of memory.
@@ -175,7 +176,7 @@ class Track {
     }
 
     auto owner = detail::dropping(result.ok, trackbed_drop_Forecast);
-    Forecast found{detail::to_vector(result.ok.lives), {}};
+    Forecast found{detail::to_vector(result.ok.lives), {}, detail::to_vector(result.ok.counts)};
     for (const auto &report : detail::to_vector(result.ok.reports)) {
       found.reports.push_back(
           {report.days, detail::to_vector(report.profile), detail::to_vector(report.restrictions)});
