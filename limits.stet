@@ -15,26 +15,35 @@ pub type Defect = dip(Reach) | hump(Reach) | gap
 // faster than `speed` kilometers an hour. The rows may be in any order.
 pub data Limit { defect: Defect, size: Depth, speed: Speed }
 
+// A row that calls for a repair and not for a speed. It's measured as the table's rows are.
+pub data Trigger { defect: Defect, size: Depth }
+
 pub data Restriction { stretch: Stretch, speed: Speed }
 
 // What a row means, written apart from the code that measures. A sleeper's dip is how far it lies
 // below the middle of the chord, and both sides are doubled to keep them whole.
-spec fn is_breached(limit: Limit, sleepers: [Sleeper], at: Int) -> Bool {
+spec fn has_defect(defect: Defect, size: Depth, sleepers: [Sleeper], at: Int) -> Bool {
   require 0 <= at < sleepers.size
 
   room = min(at, sleepers.size - 1 - at)
   here = sleepers[at].height
-  match limit.defect {
+  match defect {
     :dip(reach) => {
       span = min(reach, room)
-      2 * (here + limit.size) <= sleepers[at - span].height + sleepers[at + span].height
+      2 * (here + size) <= sleepers[at - span].height + sleepers[at + span].height
     }
     :hump(reach) => {
       span = min(reach, room)
-      2 * (here - limit.size) >= sleepers[at - span].height + sleepers[at + span].height
+      2 * (here - size) >= sleepers[at - span].height + sleepers[at + span].height
     }
-    :gap => limit.size <= sleepers[at].gap
+    :gap => size <= sleepers[at].gap
   }
+}
+
+spec fn is_breached(limit: Limit, sleepers: [Sleeper], at: Int) -> Bool {
+  require 0 <= at < sleepers.size
+
+  has_defect(limit.defect, limit.size, sleepers, at)
 }
 
 // Whether `speed` is the lowest that the table requires at a sleeper, or none if it requires none.
@@ -65,14 +74,14 @@ spec fn are_joined(found: [Restriction]) -> Bool {
   }
 }
 
-fn Limit.applies(self, sleepers: [Sleeper], at: Size) -> Bool {
+pub fn Defect.is_found(self, size: Depth, sleepers: [Sleeper], at: Size) -> Bool {
   require at < sleepers.size
-  claim result == is_breached(self, sleepers, at)
+  claim result == has_defect(self, size, sleepers, at)
 
-  match @defect {
-    :dip(reach) => twice_dip(sleepers, at, reach) >= 2 * @size
-    :hump(reach) => -twice_dip(sleepers, at, reach) >= 2 * @size
-    :gap => sleepers[at].gap >= @size
+  match self {
+    :dip(reach) => twice_dip(sleepers, at, reach) >= 2 * size
+    :hump(reach) => -twice_dip(sleepers, at, reach) >= 2 * size
+    :gap => sleepers[at].gap >= size
   }
 }
 
@@ -83,7 +92,9 @@ pub fn required_speed(sleepers: [Sleeper], limits: [Limit], at: Size) -> Speed? 
 
   var lowest: Speed? = none
   for limit in limits {
-    if limit.applies(sleepers, at) { lowest = min(lowest else limit.speed, limit.speed) }
+    if limit.defect.is_found(limit.size, sleepers, at) {
+      lowest = min(lowest else limit.speed, limit.speed)
+    }
   }
 
   lowest

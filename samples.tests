@@ -2,6 +2,8 @@
 
 import math { pi }
 import ./design { Design }
+import ./limits { Limit, Trigger }
+import ./shift { StandingOrder }
 import ./survey { Depth, Height, Sleeper, Stretch }
 import ./tamper { Repair }
 import ./wheels { Train, peak_squeezes }
@@ -11,12 +13,35 @@ pub const ordinary_ground = 60_000
 pub const express = Train { axles: 40, axle_load: 17_000, unsprung_mass: 1_800, speed: 200 }
 pub const freight = Train { axles: 120, axle_load: 22_500, unsprung_mass: 2_000, speed: 90 }
 
+pub const pit_limits: List<Limit> = [
+  Limit { defect: :dip(1), size: 8_000, speed: 80 },
+  Limit { defect: :dip(1), size: 12_000, speed: 40 },
+]
+
+pub const nightly: StandingOrder = StandingOrder {
+  triggers: [Trigger { defect: :dip(1), size: 4_000 }],
+  first_day: 0,
+  interval: 1,
+  length: 100,
+  margin: 5,
+  rest: 0,
+  lift_limit: 30_000,
+  chord: 40,
+}
+
 pub fn sleepers_at(heights: [Height]) -> List<Sleeper> {
   heights.map(height => Sleeper { height, stiffness: ordinary_ground })
 }
 
 pub fn level_track(size: Size) -> List<Sleeper> {
   List.filled(size, Sleeper { height: 0, stiffness: ordinary_ground })
+}
+
+// A hundred level sleepers, apart from those that are given with their depths in millimeters.
+pub fn pitted_track(pits: [(Size, Int)]) -> List<Sleeper> {
+  var survey = level_track(100)
+  for (at, depth) in pits { survey[at].height = -1_000 * depth }
+  survey
 }
 
 // Level track with a smooth dip, twelve sleepers long, around its middle sleeper.
