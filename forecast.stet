@@ -6,6 +6,7 @@ import ./limits {
   Limit, Restriction, are_needed, count_restricted, find_restrictions, is_clear, is_unrestricted,
   number_restricted,
 }
+import ./shift { StandingOrder }
 import ./survey { Sleeper, Stretch, has_only_sunk, have_only_sunk }
 import ./tamper { OffTrack, Repair }
 import ./track { Track }
@@ -25,6 +26,8 @@ pub data Plan {
   limits: List<Limit>,
   // The days from one report to the next. There's always one at the end, and with 0 no other.
   report_every: Size = 0,
+  // Its shifts come after a day's dated visits, and before the trains.
+  order: StandingOrder? = none,
 }
 
 // Why the count of a repair's days stopped.
@@ -43,8 +46,13 @@ pub type Ending =
 // `days` counts the whole days of traffic after which the stretch needed no restriction.
 pub data Life { days: Size, ending: Ending }
 
+const unmade = Life { days: 0, ending: :not_made }
+
 // The track after that many days of the plan.
 pub data Report { days: Size, profile: List<Sleeper>, restrictions: List<Restriction> }
+
+// A visit that the standing order booked.
+pub data Booking { visit: Visit, life: Life }
 
 pub data Forecast {
   // There's one for each of the plan's visits, in the same order.
@@ -52,12 +60,17 @@ pub data Forecast {
   reports: List<Report>,
   // For each day, how many sleepers need a restriction after its trains.
   counts: List<Size>,
+  // These are in the order that they were made.
+  booked: List<Booking>,
 }
 
 // The track left the range that can be simulated. A plan of `day` days would end just before that.
 pub data Collapse { day: Size, sleeper: Size }
 
 pub type Problem = off_track(OffTrack) | gave_way(Collapse)
+
+// Stands for the last visit to a sleeper that has had none. It's earlier than any day.
+const unvisited = -1
 
 // Works out what a plan would do to the track, which is itself left as it is.
 export fn forecast(start: Track, plan: Plan) -> Forecast fails Problem {
@@ -108,11 +121,13 @@ export fn forecast(start: Track, plan: Plan) -> Forecast fails Problem {
   }
 
   var track = copy start, reports = List<Report>(), counts = List<Size>()
-  var lives = List.filled(plan.visits.size, Life { days: 0, ending: :not_made })
+  var lives = List.filled(plan.visits.size, unmade)
 
-  // The last day when a machine came over each sleeper. 0 also stands for never, since neither is
-  // later than any repair.
-  var last_visited = List.filled(start.sleepers.size, 0)
+  // Once a visit is booked it's like any other, so it's added to these after the plan's own.
+  var dated = Plan { ..plan, order: none }
+
+  // The last day when a machine came over each sleeper.
+  var last_visited = List.filled(start.sleepers.size, unvisited)
 
   // Settlement shows in steps, so a quiet line goes for days without needing to be counted again.
   var counted = List<Sleeper>(), count = 0
@@ -132,11 +147,19 @@ export fn forecast(start: Track, plan: Plan) -> Forecast fails Problem {
     invariant are_borne_out(lives, reports, plan)
 
     spec dawn = track.sleepers
-    make_visits(plan.visits, day, edit track)
-    proof compare_rework(start.sleepers, track.sleepers, plan.visits, day)
-    if plan.visits.any(visit => visit.day == day) {
-      mark_visits(plan.visits, day, edit last_visited)
-      judge_morning(plan, day, track.sleepers, last_visited, edit lives)
+    make_visits(dated.visits, day, edit track)
+    mark_visits(dated.visits, day, edit last_visited)
+    if plan.order is some(order) and order.has_shift_on(day) {
+      shift = book_shift(order, day, track.sleepers, plan.limits, last_visited)
+      make_visits(shift, day, edit track)
+      mark_visits(shift, day, edit last_visited)
+      dated.visits.extend(shift)
+      lives.grow_by(shift.size, unmade)
+    }
+
+    proof compare_rework(start.sleepers, track.sleepers, dated.visits, day)
+    if dated.visits.any(visit => visit.day == day) {
+      judge_morning(dated, day, track.sleepers, last_visited, edit lives)
     }
 
     prove none_is_reworked(lives, start.sleepers, plan.visits, day)
@@ -151,7 +174,7 @@ export fn forecast(start: Track, plan: Plan) -> Forecast fails Problem {
     prove track_after(start, plan, day + 1) is some(same) and identical(same, track)
     proof lead_a_day_further(start.sleepers, reports, dawn, track.sleepers, plan.visits, day)
 
-    judge_evening(plan, track.sleepers, edit lives)
+    judge_evening(dated, track.sleepers, edit lives)
     if counted != track.sleepers {
       counted = track.sleepers
       count = count_restricted(counted, plan.limits)
@@ -171,7 +194,13 @@ export fn forecast(start: Track, plan: Plan) -> Forecast fails Problem {
   }
 
   if plan.days == 0 { reports.push(report(0, track.sleepers, plan.limits)) }
-  Forecast { lives, reports, counts }
+  own = plan.visits.size
+  booked = List.filled_by(lives.size - own, i => Booking {
+    visit: dated.visits[own + i],
+    life: lives[own + i],
+  })
+
+  Forecast { lives: lives[..own], reports, counts, booked }
 }
 
 fn Plan.reports_after(self, days: Size) -> Bool {
@@ -182,6 +211,21 @@ fn report(days: Size, profile: [Sleeper], limits: [Limit]) -> Report {
   Report { days, profile, restrictions: find_restrictions(profile, limits) }
 }
 
+// Returns the visits that a day's shift books, in the order that they're to be made.
+fn book_shift(
+  order: StandingOrder,
+  day: Size,
+  sleepers: [Sleeper],
+  limits: [Limit],
+  last_visited: [Int],
+) -> List<Visit> {
+  resting = last_visited.map(last => last != unvisited and day - last <= order.rest)
+  order.book(sleepers, limits, resting).map(stretch => Visit {
+    day,
+    repair: Repair { stretch, lift_limit: order.lift_limit, chord: order.chord },
+  })
+}
+
 fn make_visits(visits: [Visit], day: Size, edit track: Track) {
   claim could_follow(old track.sleepers, track.sleepers, visits, day, day + 1)
   claim if every visit in visits { visit.day != day } { identical(track, old track) }
@@ -190,7 +234,9 @@ fn make_visits(visits: [Visit], day: Size, edit track: Track) {
     invariant could_follow(old track.sleepers, track.sleepers, visits[..i], day, day + 1)
 
     if visit.day == day {
-      track.repair(visit.repair) catch _ { panic("the plan was checked") }
+      track.repair(visit.repair) catch _ {
+        panic("the plan was checked, and a shift keeps to the track")
+      }
     }
   }
 }

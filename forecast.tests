@@ -1,7 +1,11 @@
 import random
 import ./design { Design }
+import ./limits { Trigger }
 import ./plain { PlainTrack, any_design, any_limit, any_repair, any_survey }
-import ./samples { dipped_track, express, freight, level_track, repair_of, sleepers_at }
+import ./samples {
+  dipped_track, express, freight, level_track, nightly, pit_limits, pitted_track, repair_of,
+  sleepers_at,
+}
 
 // A dip of 12 mm, over soft ground that will bring it back.
 fn wet_spot() -> Track {
@@ -320,4 +324,131 @@ test "each day's count is of the sleepers that are restricted after its trains" 
 
 test "a wet spot that's never repaired has the same count every day" {
   expect forecast(soft_spot(), freight_plan()).counts == List.filled(1_000, 7)
+}
+
+// Follows an order with no trains.
+fn with_order(
+  survey: [Sleeper],
+  days: Size,
+  order: StandingOrder,
+  visits: [Visit] = [],
+) -> Forecast {
+  forecast(Track(Design {}, survey), Plan { days, services: [], visits, limits: pit_limits, order })
+}
+
+fn Forecast.booked_visits(self) -> List<Visit> { @booked.map(one => one.visit) }
+
+fn Forecast.booked_lives(self) -> List<(Size, Ending)> {
+  @booked.map(one => (one.life.days, one.life.ending))
+}
+
+fn monthly(triggers: [Trigger]) -> Forecast {
+  order = StandingOrder { ..nightly, triggers, interval: 30, margin: 16 }
+  forecast(soft_spot(), Plan { ..freight_plan(), order })
+}
+
+test "a monthly machine with a trigger keeps a wet spot at full speed" {
+  found = monthly([Trigger { defect: :dip(8), size: 6_000 }])
+  expect found.booked_visits() == [0, 150, 330, 510, 690, 870].map(day => tamping(day, 31, 70))
+  expect found.counts == List.filled(1_000, 0)
+}
+
+test "with no trigger, it only comes once the wet spot is restricted" {
+  found = monthly([])
+  expect found.booked_visits() == [0, 210, 450, 690, 930].map(day => tamping(day, 31, 70))
+  expect found.booked_lives() == [
+    (203, :restricted),
+    (227, :restricted),
+    (224, :restricted),
+    (224, :restricted),
+    (70, :holding),
+  ]
+  expect found.counts.count(count => count > 0) == 52
+  expect found.counts.find_where(count => count > 0) == 203
+}
+
+fn five_pits() -> List<Sleeper> { pitted_track([(2, 5), (30, 5), (41, 5), (53, 5), (97, 5)]) }
+
+test "the first shift books every job that fits, and later ones find nothing" {
+  found = with_order(five_pits(), 6, StandingOrder { ..nightly, first_day: 2 })
+  expect found.booked_visits()
+    == [tamping(2, 0, 8), tamping(2, 25, 47), tamping(2, 48, 59), tamping(2, 92, 100)]
+  expect found.booked_lives() == List.filled(4, (4, Ending.holding))
+  expect found.lives.is_empty()
+}
+
+test "short shifts take the slowest job first, and then the nearest" {
+  survey = pitted_track([(10, 5), (30, 9), (50, 13), (70, 9)])
+  found = with_order(survey, 8, StandingOrder { ..nightly, first_day: 1, interval: 2, length: 11 })
+  expect found.booked_visits()
+    == [tamping(1, 45, 56), tamping(3, 25, 36), tamping(5, 65, 76), tamping(7, 5, 16)]
+  expect found.counts == [3, 2, 2, 1, 1, 0, 0, 0]
+}
+
+test "a job that's passed over is found again by the next shift" {
+  survey = pitted_track([(10, 13), (40, 9), (48, 9), (80, 5)])
+  found = with_order(survey, 3, StandingOrder { ..nightly, length: 25 })
+  expect found.booked_visits() == [tamping(0, 5, 16), tamping(0, 75, 86), tamping(1, 35, 54)]
+  expect found.counts == [2, 0, 0]
+}
+
+test "the pieces of a long job are ranked apart" {
+  survey = pitted_track([(10, 5), (20, 5), (30, 5), (40, 13)])
+  expect with_order(survey, 4, StandingOrder { ..nightly, length: 20 }).booked_visits()
+    == [tamping(0, 25, 45), tamping(1, 5, 25)]
+}
+
+test "a sleeper rests after a dated visit, and after a booked one" {
+  survey = pitted_track([(50, 20)])
+  visits = [visit(0, repair_of(40, 60, 5_000))]
+  order = StandingOrder { ..nightly, lift_limit: 5_000, rest: 2 }
+  found = with_order(survey, 10, order, visits)
+  expect found.booked_visits() == [3, 6, 9].map(day => visit(day, repair_of(45, 56, 5_000)))
+  expect found.lives == [Life { days: 0, ending: :ineffective }]
+  expect found.booked_lives() == [(0, :ineffective), (3, :reworked), (1, :holding)]
+  expect found.counts == [1, 1, 1, 1, 1, 1, 0, 0, 0, 0]
+  expect with_order(survey, 10, StandingOrder { ..order, rest: 0 }, visits).booked_visits()
+    == [1, 2, 3].map(day => visit(day, repair_of(45, 56, 5_000)))
+}
+
+test "a sleeper that has had no visit isn't resting, however long the rest" {
+  order = StandingOrder { ..nightly, lift_limit: 0, rest: 1 << 56 }
+  later = [tamping(2, 40, 60)]
+  expect with_order(pitted_track([(50, 20)]), 5, order, later).booked_visits()
+    == [visit(0, repair_of(45, 56, 0))]
+}
+
+test "a dip on a bridge is booked after every rest, if its margin reaches the stone" {
+  var survey = pitted_track([(46, 9), (57, 9)])
+  for at in 40..60 { survey[at].is_on_bridge = true }
+  found = with_order(survey, 4, StandingOrder { ..nightly, margin: 4, rest: 2 })
+  expect found.booked_visits() == [tamping(0, 53, 62), tamping(3, 53, 62)]
+  expect found.booked_lives() == [(0, :ineffective), (0, :ineffective)]
+  expect found.reports[0].profile.map(one => one.height) == survey.map(one => one.height)
+  expect found.counts == [2, 2, 2, 2]
+}
+
+test "nothing is booked if the plan ends before the first shift" {
+  (days, first_day) = each((6, 6), (0, 2), (0, 0))
+  found = with_order(five_pits(), days, StandingOrder { ..nightly, first_day })
+  expect found.booked.is_empty() and found.counts == List.filled(days, 0)
+}
+
+test "a life is judged after the shift, and a dated visit uses none of its length" {
+  // The dated visit only repacks. Sleeper 60 is left due, and its margin takes in 59.
+  survey = pitted_track([(59, 20), (60, 20)])
+  visits = [visit(0, repair_of(0, 60, 0))]
+  expect with_order(survey, 1, StandingOrder { ..nightly, first_day: 1 }, visits).lives
+    == [Life { days: 0, ending: :ineffective }]
+  found = with_order(survey, 1, StandingOrder { ..nightly, length: 11 }, visits)
+  expect found.booked_visits() == [tamping(0, 55, 66)]
+  expect found.lives == [Life { days: 1, ending: :holding }]
+}
+
+test "booked and dated visits rework each other" {
+  visits = [tamping(5, 45, 51), tamping(0, 52, 58)]
+  found = with_order(pitted_track([(50, 5)]), 8, StandingOrder { ..nightly, first_day: 2 }, visits)
+  expect found.lives == [Life { days: 3, ending: :holding }, Life { days: 2, ending: :reworked }]
+  expect found.booked
+    == [Booking { visit: tamping(2, 45, 56), life: Life { days: 3, ending: :reworked } }]
 }

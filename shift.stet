@@ -27,8 +27,11 @@ pub data StandingOrder {
 // `speed` is the lowest that the table requires at the job's due sleepers, if it requires any.
 data Job { stretch: Stretch, speed: Speed? }
 
-// Returns the stretches that a shift books, in the order that they're to be repaired. `resting`
-// says which sleepers are.
+pub fn StandingOrder.has_shift_on(self, day: Size) -> Bool {
+  day >= @first_day and (day - @first_day) % @interval == 0
+}
+
+// Returns the stretches that a shift books, in the order that they're to be repaired.
 pub fn StandingOrder.book(
   self,
   sleepers: [Sleeper],
