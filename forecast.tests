@@ -1,7 +1,7 @@
 import random
 import ./design { Design }
 import ./limits { Trigger }
-import ./plain { PlainTrack, any_design, any_limit, any_repair, any_survey }
+import ./plain { PlainTrack, any_design, any_limit, any_order, any_repair, any_survey, plain_shift }
 import ./samples {
   dipped_track, express, freight, level_track, nightly, pit_limits, pitted_track, repair_of,
   sleepers_at,
@@ -145,13 +145,26 @@ fn any_plan(edit rng: random.Rng, track_size: Size) -> Plan {
   plan
 }
 
-// Returns the profile after each day. A service gains its weekly trains in credit every day, and
-// runs one for each seven.
-fn plain_profiles(take track: PlainTrack, plan: Plan) -> List<List<Sleeper>> {
+// Returns the profile after each day, and the booked visits. A service gains its weekly trains in
+// credit every day, and runs one for each seven.
+fn follow_by_hand(take track: PlainTrack, plan: Plan) -> (List<List<Sleeper>>, List<Visit>) {
   var profiles: List<List<Sleeper>> = [track.sleepers]
   var credits = plan.services.map(_ => 0)
+  var booked = List<Visit>(), next_shift = plan.order?.first_day
   for day in 0..plan.days {
     for one in plan.visits.filter(one => one.day == day) { track.repair(one.repair) }
+    if plan.order is some(order) and next_shift == day {
+      next_shift = day + order.interval
+      made = (plan.visits + booked)
+        .filter(one => one.day <= day)
+        .map(one => (one.day, one.repair.stretch))
+      for stretch in plain_shift(order, day, track.sleepers, plan.limits, made) {
+        repair = Repair { stretch, lift_limit: order.lift_limit, chord: order.chord }
+        track.repair(repair)
+        booked.push(Visit { day, repair })
+      }
+    }
+
     for i, service in plan.services {
       credits[i] += service.per_week
       while credits[i] >= 7 {
@@ -163,7 +176,7 @@ fn plain_profiles(take track: PlainTrack, plan: Plan) -> List<List<Sleeper>> {
     profiles.push(track.sleepers)
   }
 
-  profiles
+  (profiles, booked)
 }
 
 test "a forecast's profiles are those of following the plan by hand" (seed: u64) {
@@ -171,7 +184,7 @@ test "a forecast's profiles are those of following the plan by hand" (seed: u64)
   design = any_design(edit rng)
   survey = any_survey(edit rng, 12)
   plan = any_plan(edit rng, survey.size)
-  profiles = plain_profiles(PlainTrack(design, survey), plan)
+  (profiles, _) = follow_by_hand(PlainTrack(design, survey), plan)
   reports = forecast(Track(design, survey), plan).reports
   expect reports.size == max(plan.days, 1)
   for one in reports { expect one.profile == profiles[one.days] }
@@ -451,4 +464,32 @@ test "booked and dated visits rework each other" {
   expect found.lives == [Life { days: 3, ending: :holding }, Life { days: 2, ending: :reworked }]
   expect found.booked
     == [Booking { visit: tamping(2, 45, 56), life: Life { days: 3, ending: :reworked } }]
+}
+
+fn any_ordered_plan(edit rng: random.Rng, track_size: Size) -> Plan {
+  limits = List.filled_by(rng.below(4), _ => any_limit(edit rng))
+  order = any_order(edit rng)
+  Plan { ..any_plan(edit rng, track_size), limits, order }
+}
+
+test "an order books just what following it by hand does" (seed: u64) {
+  var rng = random.new(seed)
+  design = any_design(edit rng)
+  survey = any_survey(edit rng, rng.below(30))
+  plan = any_ordered_plan(edit rng, survey.size)
+  (profiles, booked) = follow_by_hand(PlainTrack(design, survey), plan)
+  found = forecast(Track(design, survey), plan)
+  expect found.booked_visits() == booked
+  for one in found.reports { expect one.profile == profiles[one.days] }
+}
+
+test "the booked visits, dated by hand, give the same reports, lives and counts" (seed: u64) {
+  var rng = random.new(seed)
+  design = Design { ..any_design(edit rng), step: each(0, 200) }
+  track = Track(design, any_survey(edit rng, 24))
+  plan = any_ordered_plan(edit rng, 24)
+  found = forecast(track, plan)
+  lives = found.lives + found.booked.map(one => one.life)
+  expect forecast(track, Plan { ..plan, visits: plan.visits + found.booked_visits(), order: none })
+    == Forecast { ..found, lives, booked: [] }
 }

@@ -3,9 +3,10 @@
 
 import random
 import ./design { Design, Stone }
-import ./limits { Defect, Limit }
+import ./limits { Defect, Limit, Trigger }
 import ./samples { all_squeezes }
 import ./settle { Rail, sag_rail, settlement, sink_stone }
+import ./shift { StandingOrder }
 import ./survey { Sleeper, Stretch }
 import ./tamper { Repair, tamp }
 import ./wheels { Train }
@@ -78,4 +79,84 @@ pub fn any_defect(edit rng: random.Rng) -> Defect {
 // There are few speeds, so that they often tie, and they include both ends of the range.
 pub fn any_limit(edit rng: random.Rng) -> Limit {
   Limit { defect: any_defect(edit rng), size: rng.below(1_500), speed: 500 * rng.below(3) }
+}
+
+pub fn any_order(edit rng: random.Rng) -> StandingOrder {
+  StandingOrder {
+    triggers: List.filled_by(rng.below(3), _ => Trigger {
+      defect: any_defect(edit rng),
+      size: rng.below(1_200),
+    }),
+    first_day: rng.below(4),
+    interval: 1 + rng.below(3),
+    length: 1 + rng.below(12),
+    margin: rng.below(3),
+    rest: rng.below(4),
+    lift_limit: rng.below(3_000),
+    chord: rng.below(12),
+  }
+}
+
+// Books a shift by the five steps of its rule, one after another. `made` is every visit so far.
+pub fn plain_shift(
+  order: StandingOrder,
+  day: Size,
+  sleepers: [Sleeper],
+  limits: [Limit],
+  made: [(Size, Stretch)],
+) -> List<Stretch> {
+  speeds = plain_speeds(sleepers, limits)
+  due = List.filled_by(sleepers.size, at => at).filter(at => {
+    is_triggered = order.triggers.any(row => measure(row.defect, sleepers, at) >= F64(row.size))
+    is_resting = made.any(((when, stretch)) => stretch.has(at) and when >= day - order.rest)
+    (is_triggered or speeds[at] != unrestricted) and not is_resting
+  })
+
+  var joined = List<Stretch>()
+  for at in due {
+    (start, end) = (max(at - order.margin, 0), min(at + order.margin + 1, sleepers.size))
+    if edit joined.last() is some(last) and start <= last.end {
+      last.end = end
+    } else {
+      joined.push(Stretch { start, end })
+    }
+  }
+
+  var ranked = List<(Int, Size, Size)>()
+  for whole in joined {
+    for start in whole.start..whole.end by order.length {
+      end = min(start + order.length, whole.end)
+      lowest = due.filter(at => start <= at < end).map(at => speeds[at]).min() else continue
+      if not sleepers[start..end].all(one => one.is_on_bridge) { ranked.push((lowest, start, end)) }
+    }
+  }
+
+  var booked = List<Stretch>()
+  for (_, start, end) in ranked.sorted() {
+    if booked.sum(one => one.end - one.start) + end - start <= order.length {
+      booked.push(Stretch { start, end })
+    }
+  }
+
+  booked
+}
+
+const unrestricted = Int.max_value()
+
+fn plain_speeds(sleepers: [Sleeper], limits: [Limit]) -> List<Int> {
+  List.filled_by(sleepers.size, at => {
+    rows = limits.filter(row => measure(row.defect, sleepers, at) >= F64(row.size))
+    rows.map(row => Int(row.speed)).min() else unrestricted
+  })
+}
+
+fn measure(defect: Defect, sleepers: [Sleeper], at: Size) -> F64 {
+  match defect {
+    :dip(reach) => {
+      span = min(reach, min(at, sleepers.size - 1 - at))
+      F64(sleepers[at - span].height + sleepers[at + span].height) / 2.0 - F64(sleepers[at].height)
+    }
+    :hump(reach) => -measure(:dip(reach), sleepers, at)
+    :gap => F64(sleepers[at].gap)
+  }
 }

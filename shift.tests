@@ -1,4 +1,6 @@
+import random
 import ./limits { Defect }
+import ./plain { any_limit, any_order, any_survey, plain_shift }
 import ./samples { nightly, pit_limits, pitted_track }
 
 fn booked_by(
@@ -66,3 +68,17 @@ test "a job that doesn't fit is passed over, and a later one may just fit" {
 }
 
 test "an empty track has no jobs" { expect booked_by(nightly, []) == [] }
+
+test "a shift books what the plain version does" (seed: u64) {
+  var rng = random.new(seed)
+  survey = any_survey(edit rng, rng.below(60))
+    .map(sleeper => Sleeper { ..sleeper, is_on_bridge: rng.chance(0.3) })
+  limits = List.filled_by(rng.below(4), _ => any_limit(edit rng))
+  order = any_order(edit rng)
+  visited = List
+    .filled_by(survey.size, at => Stretch { start: at, end: at + 1 })
+    .filter(_ => rng.chance(0.3))
+  resting = List.filled_by(survey.size, at => visited.any(stretch => stretch.has(at)))
+  expect order.book(survey, limits, resting)
+    == plain_shift(order, 0, survey, limits, visited.map(stretch => (0, stretch)))
+}
