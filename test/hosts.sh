@@ -16,6 +16,7 @@ dist/tests
 compile planner
 dist/planner > dist/planner.txt
 grep -q "on day 30 lasts" dist/planner.txt
+tail -n 1 dist/planner.txt | grep -q "at full speed on 1460 days of 1460"
 
 compile main_line
 dist/main_line 10 2

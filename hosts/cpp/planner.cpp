@@ -1,5 +1,5 @@
 // A small planner. It forecasts four years of a 300 m line that has a wet spot and a bridge, first
-// with no repairs and then with some.
+// with no repairs, then with some that are dated by hand, and then with a standing order.
 #include <algorithm>
 #include <iostream>
 
@@ -45,6 +45,12 @@ static std::string sketch(const std::vector<Sleeper> &profile) {
   return line;
 }
 
+static void show_visit(const Visit &visit, const Life &life) {
+  auto [day, repair] = visit;
+  std::cout << "  A lift of up to " << repair.lift_limit / mm << " mm from sleeper "
+            << repair.stretch.start << " on day " << day << " " << describe(life) << ".\n";
+}
+
 static void show(const Track &track, const Plan &plan) {
   Forecast forecast = track.forecast(plan);
   for (const Report &report : forecast.reports) {
@@ -55,12 +61,11 @@ static void show(const Track &track, const Plan &plan) {
     }
   }
 
-  for (size_t i = 0; i < plan.visits.size(); i++) {
-    auto [day, repair] = plan.visits[i];
-    std::cout << "  A lift of up to " << repair.lift_limit / mm << " mm from sleeper "
-              << repair.stretch.start << " on day " << day << " " << describe(forecast.lives[i])
-              << ".\n";
-  }
+  for (size_t i = 0; i < plan.visits.size(); i++) show_visit(plan.visits[i], forecast.lives[i]);
+  for (auto [visit, life] : forecast.booked) show_visit(visit, life);
+
+  auto clear_days = std::count(forecast.counts.begin(), forecast.counts.end(), 0);
+  std::cout << "  The line is at full speed on " << clear_days << " days of " << plan.days << ".\n";
 }
 
 int main() {
@@ -86,5 +91,19 @@ int main() {
                  {1'200, {{90, 150}, 30 * mm, 40}}};
 
   std::cout << "\nWith repairs:\n";
+  show(track, plan);
+
+  // A machine comes every 30 days, and takes out a dip before it needs a restriction.
+  StandingOrder monthly;
+  monthly.triggers = {dip_trigger(8, 6 * mm)};
+  monthly.interval = 30;
+  monthly.length = 100;
+  monthly.margin = 25;
+  monthly.lift_limit = 30 * mm;
+  monthly.chord = 40;
+  plan.visits.clear();
+  plan.order = monthly;
+
+  std::cout << "\nWith a standing order:\n";
   show(track, plan);
 }

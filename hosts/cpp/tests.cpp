@@ -138,6 +138,63 @@ static void a_bad_plan_throws() {
   EXPECT(thrown<Stopped>([&] { track.forecast(plan); }).has_value());
 }
 
+static Plan plan_with_order(int64_t days) {
+  Plan plan;
+  plan.days = days;
+  plan.limits = {dip_limit(1, 8'000, 80), dip_limit(1, 12'000, 40)};
+  plan.order = StandingOrder{{dip_trigger(1, 4'000)}, 0, 1, 100, 5, 0, 30'000, 40};
+  return plan;
+}
+
+static void every_field_of_an_order_reaches_the_library() {
+  auto survey = level_track(100);
+  survey[50].height = -20'000;
+  Plan plan = plan_with_order(12);
+  plan.order = StandingOrder{{dip_trigger(1, 4'000)}, 1, 2, 13, 6, 3, 9'000, 40};
+  Forecast found = Track(survey).forecast(plan);
+  EXPECT(found.lives.empty() && found.booked.size() == 2);
+  EXPECT(found.booked[0].visit.day == 1);
+  EXPECT(found.booked[0].life.ending == trackbed_Ending_ineffective);
+  auto [visit, life] = found.booked[1];
+  EXPECT(visit.day == 5 && visit.repair.stretch.start == 44 && visit.repair.stretch.end == 57);
+  EXPECT(visit.repair.lift_limit == 9'000 && visit.repair.chord == 40);
+  EXPECT(life.days == 7 && life.ending == trackbed_Ending_holding);
+  EXPECT(found.counts == std::vector<int64_t>{1, 1, 1, 1, 1, 0, 0, 0, 0, 0, 0, 0});
+}
+
+static void each_kind_of_trigger_is_found() {
+  auto survey = level_track(100);
+  survey[10].height = -4'000;
+  survey[30].height = 5'000;
+  survey[50].gap = 3'000;
+  Plan plan = plan_with_order(1);
+  plan.order->triggers = {dip_trigger(1, 4'000), hump_trigger(1, 5'000), gap_trigger(3'000)};
+  auto booked = Track(survey).forecast(plan).booked;
+  EXPECT(booked.size() == 3);
+  for (int i = 0; i < 3; i++) EXPECT(booked[i].visit.repair.stretch.start == 5 + 20 * i);
+}
+
+static void an_order_out_of_range_throws() {
+  auto survey = level_track(100);
+  for (int at : {2, 30, 41, 53, 97}) survey[at].height = -5'000;
+  const Track track(survey);
+  auto is_refused = [&](int64_t days, auto change) {
+    Plan plan = plan_with_order(days);
+    plan.order->first_day = 2;
+    change(*plan.order);
+    return thrown<Stopped>([&] { track.forecast(plan); }).has_value();
+  };
+
+  for (int64_t days : {6, 0}) {
+    EXPECT(!is_refused(days, [](auto &) {}));
+    EXPECT(is_refused(days, [](auto &order) { order.interval = 0; }));
+    EXPECT(is_refused(days, [](auto &order) { order.length = 0; }));
+    EXPECT(is_refused(days, [](auto &order) { order.margin = -1; }));
+    EXPECT(is_refused(days, [](auto &order) { order.rest = -1; }));
+    EXPECT(is_refused(days, [](auto &order) { order.triggers = {dip_trigger(0, 1)}; }));
+  }
+}
+
 int main() {
   trains_settle_stone_but_not_a_bridge();
   each_kind_of_limit_is_found();
@@ -148,4 +205,7 @@ int main() {
   a_repair_lifts_to_its_limit_and_a_bad_one_throws();
   forecasts_on_several_threads_agree_and_leave_the_track_alone();
   a_bad_plan_throws();
+  every_field_of_an_order_reaches_the_library();
+  each_kind_of_trigger_is_found();
+  an_order_out_of_range_throws();
 }

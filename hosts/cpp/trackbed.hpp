@@ -3,6 +3,7 @@
 #pragma once
 
 #include <memory>
+#include <optional>
 #include <stdexcept>
 #include <string>
 #include <vector>
@@ -16,6 +17,7 @@
 
 namespace trackbed {
 
+using Booking = trackbed_Booking;
 using Design = trackbed_Design;
 using Life = trackbed_Life;
 using Limit = trackbed_Limit;
@@ -25,7 +27,21 @@ using Service = trackbed_Service;
 using Sleeper = trackbed_Sleeper;
 using Stretch = trackbed_Stretch;
 using Train = trackbed_Train;
+using Trigger = trackbed_Trigger;
 using Visit = trackbed_Visit;
+
+// A machine that comes at regular intervals, and repairs what it finds. It needs an interval and a
+// length of at least 1.
+struct StandingOrder {
+  std::vector<Trigger> triggers;
+  int64_t first_day = 0;
+  int64_t interval = 0;  // In days.
+  int64_t length = 0;    // The most sleepers that one shift's visits may cover in all.
+  int64_t margin = 0;    // In sleepers, on each side of one that's due.
+  int64_t rest = 0;      // In days after a visit.
+  int64_t lift_limit = 0;
+  int64_t chord = 0;
+};
 
 struct Plan {
   int64_t days = 0;
@@ -33,6 +49,7 @@ struct Plan {
   std::vector<Visit> visits;
   std::vector<Limit> limits;
   int64_t report_every = 0;  // In days. There's always a report at the end.
+  std::optional<StandingOrder> order = std::nullopt;
 };
 
 // The track after that many days of the plan.
@@ -45,7 +62,8 @@ struct Report {
 struct Forecast {
   std::vector<Life> lives;  // One for each of the plan's visits, in the same order.
   std::vector<Report> reports;
-  std::vector<int64_t> counts = {};  // How many sleepers need a restriction after each day's trains.
+  std::vector<int64_t> counts = {};  // For each day, the sleepers restricted after its trains.
+  std::vector<Booking> booked = {};  // The standing order's visits, in the order made.
 };
 
 // A number was outside its range, which changes nothing, or the library ran out of memory.
@@ -96,6 +114,13 @@ template <class List, class Item> List lend(const std::vector<Item> &items) {
   return {const_cast<Item *>(items.data()), items.size(), 0};
 }
 
+inline trackbed_StandingOrderOrNone lend_order(const std::optional<StandingOrder> &order) {
+  if (!order) return {};
+  return {true,
+          {lend<trackbed_TriggerList>(order->triggers), order->first_day, order->interval,
+           order->length, order->margin, order->rest, order->lift_limit, order->chord}};
+}
+
 }  // namespace detail
 
 inline Design ordinary_design() { return trackbed_ordinary_design(); }
@@ -123,6 +148,16 @@ inline Limit hump_limit(int64_t reach, int64_t size, int64_t speed) {
 inline Limit gap_limit(int64_t size, int64_t speed) {
   return {{trackbed_Defect_gap, {}}, size, speed};
 }
+
+inline Trigger dip_trigger(int64_t reach, int64_t size) {
+  return {dip_limit(reach, size, 0).defect, size};
+}
+
+inline Trigger hump_trigger(int64_t reach, int64_t size) {
+  return {hump_limit(reach, size, 0).defect, size};
+}
+
+inline Trigger gap_trigger(int64_t size) { return {gap_limit(size, 0).defect, size}; }
 
 inline std::vector<Restriction> find_restrictions(const std::vector<Sleeper> &profile,
                                                   const std::vector<Limit> &limits) {
@@ -167,7 +202,8 @@ class Track {
   Forecast forecast(const Plan &plan) const {
     trackbed_Plan lent = {plan.days, detail::lend<trackbed_ServiceList>(plan.services),
                           detail::lend<trackbed_VisitList>(plan.visits),
-                          detail::lend<trackbed_LimitList>(plan.limits), plan.report_every};
+                          detail::lend<trackbed_LimitList>(plan.limits), plan.report_every,
+                          detail::lend_order(plan.order)};
     trackbed_ForecastOrProblem result;
     detail::check(trackbed_try_forecast(nullptr, handle(), &lent, &result));
     if (result.kind == trackbed_ForecastOrProblem_failed) {
@@ -176,7 +212,8 @@ class Track {
     }
 
     auto owner = detail::dropping(result.ok, trackbed_drop_Forecast);
-    Forecast found{detail::to_vector(result.ok.lives), {}, detail::to_vector(result.ok.counts)};
+    Forecast found{detail::to_vector(result.ok.lives), {}, detail::to_vector(result.ok.counts),
+                   detail::to_vector(result.ok.booked)};
     for (const auto &report : detail::to_vector(result.ok.reports)) {
       found.reports.push_back(
           {report.days, detail::to_vector(report.profile), detail::to_vector(report.restrictions)});
