@@ -114,5 +114,5 @@ export fn Track.repair(edit self, repair: Repair) fails OffTrack {
   @wear.collect(edit @owed)  // The trains so far ran on the track as it was.
   tamp(@design.stone, repair, edit @sleepers)
   @rail.forget_voids(repair.stretch)
-  @wear.notice(@sleepers, @design.step)
+  @wear.notice_within(repair.stretch, @sleepers, @design.step)
 }

@@ -142,12 +142,26 @@ pub fn Wear.notice(edit self, sleepers: [Sleeper], step: Depth) {
   require @passed.is_empty()
   claim @is_fresh(sleepers, step)
 
+  for edit section in @sections { section.notice(sleepers, step) }
+}
+
+// The same, when nothing has changed outside one stretch. A shift may make thousands of small
+// repairs, so each can't afford to look at the whole track.
+pub fn Wear.notice_within(edit self, changed: Stretch, sleepers: [Sleeper], step: Depth) {
+  require @passed.is_empty()
+
   for edit section in @sections {
-    now = sleepers[section.first..section.first + section.seen.size]
-    if has_moved(section.seen, now, step) {
-      section.seen.copy_from(now)
-      section.rates.clear()
+    if section.first < changed.end and changed.start < section.first + section.seen.size {
+      section.notice(sleepers, step)
     }
+  }
+}
+
+fn Section.notice(edit self, sleepers: [Sleeper], step: Depth) {
+  now = sleepers[@first..@first + @seen.size]
+  if has_moved(@seen, now, step) {
+    @seen.copy_from(now)
+    @rates.clear()
   }
 }
 

@@ -97,3 +97,14 @@ test "as many trains as fit are remembered, and the latest are among them" (seed
     expect remembered.size == min(met.size, 512) and latest.all(train => remembered.has(train))
   }
 }
+
+test "looking only around a change notices all that looking everywhere does" {
+  // The first section sees up to sleeper 144, and the second from 111.
+  at = each(0, 110, 111, 144, 145, 159)
+  survey = level_track(160)
+  now = moved(survey, at, :height, -51)
+  var near = Wear(survey), everywhere = Wear(survey)
+  near.notice_within(Stretch { start: at, end: at + 1 }, now, 50)
+  everywhere.notice(now, 50)
+  expect near == everywhere
+}

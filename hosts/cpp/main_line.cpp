@@ -1,5 +1,5 @@
 // Forecasts a long, rough and busy line with yearly tamping, checks the rules on what comes back,
-// and says how long that took.
+// and says how long that took. Given a shift's length, it adds a shift every night.
 #include <algorithm>
 #include <chrono>
 #include <cmath>
@@ -80,7 +80,6 @@ static int64_t lowest_speed(const Plan &plan, const std::vector<Sleeper> &profil
 }
 
 static void check_restrictions(const Plan &plan, const Report &report) {
-  check(!report.restrictions.empty(), "the line is too smooth to try the table");
   std::vector<int64_t> speeds(report.profile.size(), unrestricted);
   int64_t end = 0;
   for (auto [stretch, speed] : report.restrictions) {
@@ -94,23 +93,50 @@ static void check_restrictions(const Plan &plan, const Report &report) {
   }
 }
 
+static void check_count(const Forecast &forecast, const Report &report) {
+  int64_t restricted = 0;
+  for (auto [stretch, speed] : report.restrictions) restricted += stretch.end - stretch.start;
+  check(forecast.counts.at(report.days - 1) == restricted, "a count differs from its report");
+}
+
+// Adds the booked visits to the plan's own, in place of its order.
+static void date_bookings(Plan &plan, const Forecast &forecast) {
+  check(!forecast.booked.empty(), "the order booked nothing");
+  std::vector<int64_t> covered(plan.days);
+  for (auto [visit, life] : forecast.booked) {
+    covered.at(visit.day) += visit.repair.stretch.end - visit.repair.stretch.start;
+    check(covered[visit.day] <= plan.order->length, "a shift ran over its length");
+    plan.visits.push_back(visit);
+  }
+  plan.order.reset();
+}
+
 int main(int count, char **args) {
-  if (count != 3) {
-    std::cerr << "usage: main_line KILOMETERS YEARS\n";
+  if (count != 3 && count != 4) {
+    std::cerr << "usage: main_line KILOMETERS YEARS [SHIFT_LENGTH]\n";
     return 2;
   }
 
   auto survey = rough_survey(std::stoll(args[1]) * 10'000 / 6);
   Plan plan = busy_plan(survey.size(), std::stoll(args[2]));
+  if (count == 4) {
+    int64_t length = std::stoll(args[3]);
+    plan.order = StandingOrder{{dip_trigger(8, 2'000)}, 0, 1, length, 16, 7, 30'000, 40};
+  }
+
   auto start = std::chrono::steady_clock::now();
   Forecast forecast = Track(survey).forecast(plan);
   std::chrono::duration<double> taken = std::chrono::steady_clock::now() - start;
 
+  bool is_kept_up = plan.order.has_value();
+  if (is_kept_up) date_bookings(plan, forecast);
   check(int64_t(forecast.reports.size()) == plan.days / 365, "a year has no report");
   Report earlier = {0, survey, {}};
   for (const Report &report : forecast.reports) {
     check_movement(plan, earlier, report);
+    check(is_kept_up || !report.restrictions.empty(), "the line is too smooth to try the table");
     check_restrictions(plan, report);
+    check_count(forecast, report);
     earlier = report;
   }
 
