@@ -147,18 +147,20 @@ export fn forecast(start: Track, plan: Plan) -> Forecast fails Problem {
     invariant are_borne_out(lives, reports, plan)
 
     spec dawn = track.sleepers
-    make_visits(dated.visits, day, edit track)
-    mark_visits(dated.visits, day, edit last_visited)
+    make_visits(plan.visits, day, edit track)
+    mark_visits(plan.visits, day, edit last_visited)
+    var has_visits = plan.visits.any(visit => visit.day == day)
     if plan.order is some(order) and order.has_shift_on(day) {
       shift = book_shift(order, day, track.sleepers, plan.limits, last_visited)
       make_visits(shift, day, edit track)
       mark_visits(shift, day, edit last_visited)
       dated.visits.extend(shift)
       lives.grow_by(shift.size, unmade)
+      has_visits = has_visits or not shift.is_empty()
     }
 
     proof compare_rework(start.sleepers, track.sleepers, dated.visits, day)
-    if dated.visits.any(visit => visit.day == day) {
+    if has_visits {
       judge_morning(dated, day, track.sleepers, last_visited, edit lives)
     }
 
