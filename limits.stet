@@ -22,7 +22,7 @@ pub data Restriction { stretch: Stretch, speed: Speed }
 
 // What a row means, written apart from the code that measures. A sleeper's dip is how far it lies
 // below the middle of the chord, and both sides are doubled to keep them whole.
-spec fn has_defect(defect: Defect, size: Depth, sleepers: [Sleeper], at: Int) -> Bool {
+pub spec fn has_defect(defect: Defect, size: Depth, sleepers: [Sleeper], at: Int) -> Bool {
   require 0 <= at < sleepers.size
 
   room = min(at, sleepers.size - 1 - at)
@@ -60,6 +60,24 @@ spec fn is_required(speed: Speed?, sleepers: [Sleeper], limits: [Limit], at: Int
   }
 }
 
+// Stands for no restriction where claims compare speeds, since it's faster than any.
+pub const full_speed = 1_001
+
+// The lowest speed that the table requires at a sleeper, or `full_speed` if it requires none.
+pub spec fn allowed_speed(sleepers: [Sleeper], limits: [Limit], at: Int) -> Int {
+  require 0 <= at < sleepers.size
+  claim result <= full_speed
+  claim result == full_speed
+    or any limit in limits { is_breached(limit, sleepers, at) and limit.speed == result }
+  claim every limit in limits {
+    if is_breached(limit, sleepers, at) { result <= limit.speed }
+  }
+
+  last = limits.last() else return full_speed
+  others = allowed_speed(sleepers, limits[..limits.size - 1], at)
+  if is_breached(last, sleepers, at) { min(others, last.speed) } else { others }
+}
+
 // Whether the restrictions are in order and share no sleeper, and each has some, all before `end`.
 spec fn are_apart(found: [Restriction], end: Int) -> Bool {
   (every one in found { one.stretch.start < one.stretch.end <= end }) and every i in 0..found.size {
@@ -89,6 +107,8 @@ pub fn Defect.is_found(self, size: Depth, sleepers: [Sleeper], at: Size) -> Bool
 pub fn required_speed(sleepers: [Sleeper], limits: [Limit], at: Size) -> Speed? {
   require at < sleepers.size
   claim is_required(result, sleepers, limits, at)
+  claim allowed_speed(sleepers, limits, at)
+    == if result is some(speed) { speed } else { full_speed }
 
   var lowest: Speed? = none
   for limit in limits {

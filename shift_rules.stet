@@ -1,0 +1,199 @@
+// What a shift's claims mean, and the lemmas that prove them. The library never runs any of this.
+
+part of shift
+
+spec fn is_called_for(order: StandingOrder, sleepers: [Sleeper], limits: [Limit], at: Int) -> Bool {
+  0 <= at < sleepers.size
+    and (allowed_speed(sleepers, limits, at) < full_speed
+      or any trigger in order.triggers { has_defect(trigger.defect, trigger.size, sleepers, at) })
+}
+
+// A sleeper is due if a trigger applies to it or it needs a restriction, unless it's resting.
+pub spec fn due_sleepers(
+  order: StandingOrder,
+  sleepers: [Sleeper],
+  limits: [Limit],
+  resting: [Bool],
+) -> [Bool] {
+  range_list(0, sleepers.size)
+    .map(at => is_called_for(order, sleepers, limits, at) and not is_set(resting, at))
+}
+
+spec fn is_set(marks: [Bool], at: Int) -> Bool { 0 <= at < marks.size and marks[at] }
+
+// Each due sleeper is taken with the margin on both sides, as far as the track goes.
+spec fn widened(due: [Bool], margin: Int) -> [Bool] {
+  range_list(0, due.size)
+    .map(at => any near in 0..due.size { due[near] and near - margin <= at <= near + margin })
+}
+
+// Counts along each run of taken sleepers from 0, and starts again after every `length` of them.
+spec fn place_in_piece(taken: [Bool], length: Int, at: Int) -> Int {
+  decreases max(at, 0)
+
+  if not is_set(taken, at - 1) { return 0 }
+  next = place_in_piece(taken, length, at - 1) + 1
+  if next == length { 0 } else { next }
+}
+
+spec fn size_of(stretch: Stretch) -> Int { stretch.end - stretch.start }
+
+// Whether a stretch is one of those that a run is cut into: a shift's length, or the remainder.
+spec fn is_piece(stretch: Stretch, taken: [Bool], length: Int) -> Bool {
+  0 < size_of(stretch) <= length
+    and (every at in stretch.start..stretch.end { is_set(taken, at) })
+    and place_in_piece(taken, length, stretch.start) == 0
+    and (size_of(stretch) == length or not is_set(taken, stretch.end))
+}
+
+// Whether a stretch is on the track, has a due sleeper, and isn't wholly on a bridge.
+spec fn has_work(stretch: Stretch, sleepers: [Sleeper], due: [Bool]) -> Bool {
+  stretch.end <= sleepers.size
+    and (any at in stretch.start..stretch.end { is_set(due, at) })
+    and any at in stretch.start..stretch.end { not sleepers[at].is_on_bridge }
+}
+
+spec fn is_job(stretch: Stretch, order: StandingOrder, sleepers: [Sleeper], due: [Bool]) -> Bool {
+  is_piece(stretch, widened(due, order.margin), order.length) and has_work(stretch, sleepers, due)
+}
+
+// The lowest speed that the table requires at any due sleeper from `start` up to `end`.
+spec fn slowest_due(
+  sleepers: [Sleeper],
+  limits: [Limit],
+  due: [Bool],
+  start: Int,
+  end: Int,
+) -> Int {
+  decreases max(end - start, 0)
+
+  if end <= start { return full_speed }
+  others = slowest_due(sleepers, limits, due, start, end - 1)
+  if is_set(due, end - 1) and end <= sleepers.size {
+    min(others, allowed_speed(sleepers, limits, end - 1))
+  } else {
+    others
+  }
+}
+
+// The slower job comes first, and if they tie, the one nearer the start of the track.
+spec fn outranks(
+  job: Stretch,
+  other: Stretch,
+  sleepers: [Sleeper],
+  limits: [Limit],
+  due: [Bool],
+) -> Bool {
+  speed = slowest_due(sleepers, limits, due, job.start, job.end)
+  other_speed = slowest_due(sleepers, limits, due, other.start, other.end)
+  speed < other_speed or (speed == other_speed and job.start < other.start)
+}
+
+spec fn covered_by(booked: [Stretch]) -> Int { booked.sum(one => size_of(one)) }
+
+// Whether what's booked are jobs, in order of rank and within the shift's length, and every other
+// job was too long for what was left when its turn came.
+pub spec fn is_right_shift(
+  booked: [Stretch],
+  order: StandingOrder,
+  sleepers: [Sleeper],
+  limits: [Limit],
+  due: [Bool],
+) -> Bool {
+  covered_by(booked) <= order.length
+    and (every one in booked { is_job(one, order, sleepers, due) })
+    and (every j, one in booked {
+      every i in 0..j { outranks(booked[i], one, sleepers, limits, due) }
+    })
+    and every job: Stretch {
+      if is_job(job, order, sleepers, due) and not booked.has(job) {
+        booked.sum(one => if outranks(one, job, sleepers, limits, due) { size_of(one) } else { 0 })
+            + size_of(job)
+          > order.length
+      }
+    }
+}
+
+// The rest of this file only serves the proofs.
+
+spec fn speed_or_full(speed: Speed?) -> Int {
+  if speed is some(low) { low } else { full_speed }
+}
+
+// What `outranks` comes to, when the speeds have been worked out.
+spec fn is_more_urgent(job: Job, other: Job) -> Bool {
+  speed_or_full(job.speed) < speed_or_full(other.speed)
+    or (speed_or_full(job.speed) == speed_or_full(other.speed)
+      and job.stretch.start < other.stretch.start)
+}
+
+spec fn are_ranked(jobs: [Job]) -> Bool {
+  every j, job in jobs {
+    every i in 0..j { is_more_urgent(jobs[i], job) }
+  }
+}
+
+// Whether each job is listed once, with its speed, and nothing else is.
+spec fn are_the_jobs(
+  jobs: [Job],
+  order: StandingOrder,
+  sleepers: [Sleeper],
+  limits: [Limit],
+  due: [Bool],
+) -> Bool {
+  (every job in jobs {
+    is_job(job.stretch, order, sleepers, due)
+      and speed_or_full(job.speed)
+        == slowest_due(sleepers, limits, due, job.stretch.start, job.stretch.end)
+  })
+    and (every j, job in jobs {
+      every i in 0..j { jobs[i].stretch.start != job.stretch.start }
+    })
+    and every stretch: Stretch {
+      if is_job(stretch, order, sleepers, due) {
+        any job in jobs { job.stretch == stretch }
+      }
+    }
+}
+
+// How much of the shift is used before a job's turn.
+spec fn used_before(job: Job, booked: [Job]) -> Int {
+  booked.sum(one => if is_more_urgent(one, job) { size_of(one.stretch) } else { 0 })
+}
+
+spec fn is_filled(booked: [Job], jobs: [Job], length: Int) -> Bool {
+  booked.sum(one => size_of(one.stretch)) <= length
+    and are_ranked(booked)
+    and (every one in booked { jobs.has(one) })
+    and every job in jobs {
+      booked.has(job) or used_before(job, booked) + size_of(job.stretch) > length
+    }
+}
+
+proof fn filled_is_right(
+  booked: [Job],
+  jobs: [Job],
+  order: StandingOrder,
+  sleepers: [Sleeper],
+  limits: [Limit],
+  due: [Bool],
+) {
+  require are_the_jobs(jobs, order, sleepers, limits, due), is_filled(booked, jobs, order.length)
+  claim is_right_shift(booked.map(job => job.stretch), order, sleepers, limits, due)
+}
+
+proof fn places_count_up(piece: Stretch, taken: [Bool], length: Int, at: Int) {
+  require is_piece(piece, taken, length), piece.start <= at < piece.end
+  decreases at - piece.start
+  claim place_in_piece(taken, length, at) == at - piece.start
+
+  if at > piece.start { places_count_up(piece, taken, length, at - 1) }
+}
+
+proof fn pieces_are_apart(one: Stretch, other: Stretch, taken: [Bool], length: Int) {
+  require is_piece(one, taken, length), is_piece(other, taken, length)
+  claim one == other or one.end <= other.start or other.end <= one.start
+
+  if one.start <= other.start < one.end { places_count_up(one, taken, length, other.start) }
+  if other.start <= one.start < other.end { places_count_up(other, taken, length, one.start) }
+}
