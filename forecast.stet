@@ -1,12 +1,12 @@
 // Follows a plan of traffic and repairs day by day, and finds how long each repair lasts.
 
-part forecast_rules
+part forecast_rules, booking_rules
 
 import ./limits {
   Limit, Restriction, are_needed, count_restricted, find_restrictions, is_clear, is_unrestricted,
   number_restricted,
 }
-import ./shift { StandingOrder }
+import ./shift { StandingOrder, due_sleepers, is_right_shift }
 import ./survey { Sleeper, Stretch, has_only_sunk, have_only_sunk }
 import ./tamper { OffTrack, Repair }
 import ./track { Track }
@@ -74,32 +74,39 @@ const unvisited = -1
 
 // Works out what a plan would do to the track, which is itself left as it is.
 export fn forecast(start: Track, plan: Plan) -> Forecast fails Problem {
+  // The booked visits are just those that the order's shifts call for, in the order made.
+  claim if succeeds {
+    is_booked_up(plan.with_booked(result.booked), start, plan, plan.days)
+  }
+
+  // The dated visits' lives keep their places. The claims below cover those and the booked ones.
+  claim if succeeds { result.lives.size == plan.visits.size }
+
   // A repair is never said to last to a day when a report shows that it needs a restriction.
-  claim if succeeds { are_borne_out(result.lives, result.reports, plan) }
+  claim if succeeds {
+    are_borne_out(result.all_lives(), result.reports, plan.with_booked(result.booked))
+  }
 
   // Nor to any other day when it needs one, however seldom reports are made.
-  claim if succeeds { last_as_said(result.lives, start, plan) }
+  claim if succeeds {
+    last_as_said(result.all_lives(), start, plan.with_booked(result.booked))
+  }
 
   // No life is cut short: each ends on the day, and for the reason, that it gives.
-  claim if succeeds { are_explained(result.lives, start, plan, plan.days) }
+  claim if succeeds {
+    are_explained(result.all_lives(), start, plan.with_booked(result.booked), plan.days)
+  }
 
   // The surveyor is never told that a repair was redone on a day when none of its stone was.
   claim if succeeds {
-    every i, visit in plan.visits {
-      if result.lives[i].ending is :reworked {
-        is_worked(
-          start.sleepers,
-          plan.visits,
-          visit.repair.stretch,
-          visit.day + result.lives[i].days,
-        )
-      }
-    }
+    is_rework_real(result.all_lives(), start.sleepers, plan.with_booked(result.booked).visits)
   }
 
   // Reports come on just the days that were asked for, and show the track as it was then.
   claim if succeeds { are_as_asked(result.reports, plan, 0, plan.days) }
-  claim if succeeds { show_the_track(result.reports, start, plan) }
+  claim if succeeds {
+    show_the_track(result.reports, start, plan.with_booked(result.booked))
+  }
 
   // Each report's restrictions are those that the whole table requires of its own profile.
   claim if succeeds {
@@ -107,14 +114,23 @@ export fn forecast(start: Track, plan: Plan) -> Forecast fails Problem {
   }
 
   // Each day has a count, of the sleepers that need a restriction after its trains.
-  claim if succeeds { are_counts(result.counts, start, plan, plan.days) }
+  claim if succeeds {
+    are_counts(result.counts, start, plan.with_booked(result.booked), plan.days)
+  }
 
   // A bridge never moves, and nothing rises except by a visit and within its lift limit.
-  claim if succeeds { follow_on(start.sleepers, result.reports, plan.visits) }
+  claim if succeeds {
+    follow_on(start.sleepers, result.reports, plan.with_booked(result.booked).visits)
+  }
 
   // A plan is refused only for a visit that's off the track, or when the track gives way.
   claim (fails :off_track(_)) == not are_on_track(plan.visits, start.sleepers.size)
-  claim if fails :gave_way(collapse) { gives_way_on(collapse.day, start, plan) }
+  claim if fails :gave_way(collapse) {
+    any so_far: Plan {
+      is_booked_up(so_far, start, plan, collapse.day + 1)
+        and gives_way_on(collapse.day, start, so_far)
+    }
+  }
 
   for visit in plan.visits {
     visit.repair.check_fits(start.sleepers.size) catch e { fail :off_track(e) }
@@ -132,49 +148,52 @@ export fn forecast(start: Track, plan: Plan) -> Forecast fails Problem {
   // Settlement shows in steps, so a quiet line goes for days without needing to be counted again.
   var counted = List<Sleeper>(), count = 0
   for day in 0..plan.days {
-    invariant track_after(start, plan, day) is some(now) and identical(now, track)
-    invariant are_lives_so_far(lives, start, plan, day, track.sleepers)
-    invariant none_is_reworked(lives, start.sleepers, plan.visits, day - 1)
-    invariant are_last_visits(last_visited, plan.visits, day)
-    invariant are_counts(counts, start, plan, day)
+    invariant is_booked_up(dated, start, plan, day)
+    invariant track_after(start, dated, day) is some(now) and identical(now, track)
+    invariant are_lives_so_far(lives, start, dated, day, track.sleepers)
+    invariant none_is_reworked(lives, start.sleepers, dated.visits, day - 1)
+    invariant are_last_visits(last_visited, dated.visits, day)
+    invariant last_visited.size == start.sleepers.size
+    invariant are_counts(counts, start, dated, day)
     invariant count == number_restricted(counted, plan.limits)
 
     // The reports so far keep every claim above, and the next could follow from each of them.
-    invariant are_reports_so_far(reports, start, plan, day)
-    invariant lead_to(start.sleepers, reports, track.sleepers, plan.visits, day)
+    invariant are_reports_so_far(reports, start, dated, day)
+    invariant lead_to(start.sleepers, reports, track.sleepers, dated.visits, day)
 
     // A life only ever grows by the day just ended, so no earlier report can come to fall in it.
-    invariant are_borne_out(lives, reports, plan)
+    invariant are_borne_out(lives, reports, dated)
 
-    spec dawn = track.sleepers
-    make_visits(plan.visits, day, edit track)
-    mark_visits(plan.visits, day, edit last_visited)
-    var has_visits = plan.visits.any(visit => visit.day == day)
-    if plan.order is some(order) and order.has_shift_on(day) {
-      shift = book_shift(order, day, track.sleepers, plan.limits, last_visited)
-      make_visits(shift, day, edit track)
-      mark_visits(shift, day, edit last_visited)
-      dated.visits.extend(shift)
-      lives.grow_by(shift.size, unmade)
-      has_visits = has_visits or not shift.is_empty()
-    }
-
+    spec dawn = track
+    spec before = dated
+    spec lives_before = lives
+    has_visits = send_machines(plan, day, edit track, edit last_visited, edit dated.visits)
+    lives.grow_to(dated.visits.size, unmade)
+    proof booking_keeps_tracks(start, before, dated, day)
+    proof booking_keeps_lives(
+      lives_before, lives, reports, start, before, dated, day, dawn.sleepers,
+    )
+    proof booking_keeps_reports(reports, counts, start, before, dated, day, dawn.sleepers)
+    proof book_a_day_further(start, plan, before, dated, day)
     proof compare_rework(start.sleepers, track.sleepers, dated.visits, day)
     if has_visits {
       judge_morning(dated, day, track.sleepers, last_visited, edit lives)
     }
 
-    prove none_is_reworked(lives, start.sleepers, plan.visits, day)
-    prove every i, visit in plan.visits {
-      if lives[i].ending is :holding { is_good_morning(start, plan, visit.repair.stretch, day) }
+    prove none_is_reworked(lives, start.sleepers, dated.visits, day)
+    prove every i, visit in dated.visits {
+      if lives[i].ending is :holding { is_good_morning(start, dated, visit.repair.stretch, day) }
     }
 
     run_trains(plan.services, day, edit track) catch e {
+      prove gives_way_on(day, start, dated)
       fail :gave_way(Collapse { day, sleeper: e.sleeper })
     }
 
-    prove track_after(start, plan, day + 1) is some(same) and identical(same, track)
-    proof lead_a_day_further(start.sleepers, reports, dawn, track.sleepers, plan.visits, day)
+    prove track_after(start, dated, day + 1) is some(same) and identical(same, track)
+    proof lead_a_day_further(
+      start.sleepers, reports, dawn.sleepers, track.sleepers, dated.visits, day,
+    )
 
     judge_evening(dated, track.sleepers, edit lives)
     if counted != track.sleepers {
@@ -186,13 +205,13 @@ export fn forecast(start: Track, plan: Plan) -> Forecast fails Problem {
     if plan.reports_after(day + 1) { reports.push(report(day + 1, track.sleepers, plan.limits)) }
   }
 
-  prove every i, visit in plan.visits {
+  prove every i, visit in dated.visits {
     if lives[i].ending is :reworked {
-      is_worked(start.sleepers, plan.visits, visit.repair.stretch, visit.day + lives[i].days)
+      is_worked(start.sleepers, dated.visits, visit.repair.stretch, visit.day + lives[i].days)
     }
   } by {
-    rework_takes_work(start.sleepers, plan.visits, visit, visit.day + lives[i].days)
-    rework_takes_work(start.sleepers, plan.visits, visit, visit.day)
+    rework_takes_work(start.sleepers, dated.visits, visit, visit.day + lives[i].days)
+    rework_takes_work(start.sleepers, dated.visits, visit, visit.day)
   }
 
   if plan.days == 0 { reports.push(report(0, track.sleepers, plan.limits)) }
@@ -202,7 +221,10 @@ export fn forecast(start: Track, plan: Plan) -> Forecast fails Problem {
     life: lives[own + i],
   })
 
-  Forecast { lives: lives[..own], reports, counts, booked }
+  found = Forecast { lives: lives[..own], reports, counts, booked }
+  prove found.all_lives() == lives
+  prove plan.visits + found.booked.map(one => one.visit) == dated.visits
+  found
 }
 
 fn Plan.reports_after(self, days: Size) -> Bool {
@@ -213,6 +235,52 @@ fn report(days: Size, profile: [Sleeper], limits: [Limit]) -> Report {
   Report { days, profile, restrictions: find_restrictions(profile, limits) }
 }
 
+// Makes a day's dated visits and then its shift's, which it adds to `visits`. Returns whether any
+// machine came.
+fn send_machines(
+  plan: Plan,
+  day: Size,
+  edit track: Track,
+  edit last_visited: [Int],
+  edit visits: List<Visit>,
+) -> Bool {
+  proved require adds_days(plan.visits, visits, 0, day)
+  proved require last_visited.size == track.sleepers.size,
+    are_last_visits(last_visited, visits, day)
+  claim adds_days(old visits, visits, day, day + 1)
+  claim is_booked_on(day, old track, plan, visits)
+  claim after_visits(old track, visits, day) is some(same) and identical(same, track)
+  claim could_follow(old track.sleepers, track.sleepers, visits, day, day + 1)
+  claim are_last_visits(last_visited, visits, day + 1)
+  claim result == any visit in visits { visit.day == day }
+
+  make_visits(plan.visits, day, edit track)
+  mark_visits(plan.visits, day, edit last_visited)
+  proof other_days_change_nothing(old track, plan.visits, visits, 0, day, day)
+  proof other_days_lift_nothing(plan.visits, visits, 0, day, day, day + 1)
+  prove could_follow(old track.sleepers, track.sleepers, visits, day, day + 1)
+  prove are_last_visits(last_visited, visits, day + 1)
+  prove visits[plan.visits.size..].filter(visit => visit.day == day).is_empty()
+
+  has_dated = plan.visits.any(visit => visit.day == day)
+  order = plan.order else return has_dated
+  if not order.has_shift_on(day) { return has_dated }
+
+  spec seen = track
+  shift = book_shift(order, day, track.sleepers, plan.limits, last_visited)
+  prove resting_by_marks(last_visited, order.rest, day)
+    == resting_on(day, order.rest, seen.sleepers.size, plan.visits, visits + shift)
+  make_visits(shift, day, edit track)
+  mark_visits(shift, day, edit last_visited)
+  proof visits_go_in_turn(old track, visits, shift, day)
+  proof follows_both(old track.sleepers, seen.sleepers, track.sleepers, visits, shift, day)
+  visits.extend(shift)
+  prove visits[plan.visits.size..] == (old visits)[plan.visits.size..] + shift
+  prove shift.filter(visit => visit.day == day) == shift
+  prove visits[plan.visits.size..].filter(visit => visit.day == day) == shift
+  has_dated or not shift.is_empty()
+}
+
 // Returns the visits that a day's shift books, in the order that they're to be made.
 fn book_shift(
   order: StandingOrder,
@@ -221,19 +289,29 @@ fn book_shift(
   limits: [Limit],
   last_visited: [Int],
 ) -> List<Visit> {
+  claim every visit in result { visit.day == day }
+  claim is_shift(result, order, sleepers, limits, resting_by_marks(last_visited, order.rest, day))
+
   resting = last_visited.map(last => last != unvisited and day - last <= order.rest)
-  order.book(sleepers, limits, resting).map(stretch => Visit {
+  prove resting == resting_by_marks(last_visited, order.rest, day)
+  stretches = order.book(sleepers, limits, resting)
+  shift = stretches.map(stretch => Visit {
     day,
     repair: Repair { stretch, lift_limit: order.lift_limit, chord: order.chord },
   })
+
+  prove shift.map(visit => visit.repair.stretch) == stretches
+  shift
 }
 
 fn make_visits(visits: [Visit], day: Size, edit track: Track) {
   claim could_follow(old track.sleepers, track.sleepers, visits, day, day + 1)
   claim if every visit in visits { visit.day != day } { identical(track, old track) }
+  claim after_visits(old track, visits, day) is some(same) and identical(same, track)
 
   for i, visit in visits {
     invariant could_follow(old track.sleepers, track.sleepers, visits[..i], day, day + 1)
+    invariant after_visits(old track, visits[..i], day) is some(now) and identical(now, track)
 
     if visit.day == day {
       track.repair(visit.repair) catch _ {

@@ -42,10 +42,10 @@ spec fn follow_on(start: [Sleeper], reports: [Report], visits: [Visit]) -> Bool 
   }
 }
 
-// A claim can't edit a track, so these two take a day's steps on a copy.
-fn after_visits(track: Track, visits: [Visit], day: Size) -> Track? {
+// A claim can't edit a track, so these two work on a copy.
+fn after_repair(track: Track, repair: Repair) -> Track? {
   var next = copy track
-  make_visits(visits, day, edit next)
+  next.repair(repair) catch _ { return none }
   next
 }
 
@@ -55,7 +55,15 @@ fn after_trains(track: Track, services: [Service], day: Size) -> Track? {
   next
 }
 
-// The track after that many whole days of the plan, whether or not it's reported.
+// The track once a day's visits have been made, in the order given.
+spec fn after_visits(track: Track, visits: [Visit], day: Int) -> Track? {
+  last = visits.last() else return track
+  before = try after_visits(track, visits[..visits.size - 1], day)
+  if last.day == day { after_repair(before, last.repair) } else { before }
+}
+
+// The track after that many whole days of the plan's dated visits and trains, whether or not it's
+// reported.
 spec fn track_after(start: Track, plan: Plan, days: Size) -> Track? {
   if days == 0 { return start }
 
@@ -141,6 +149,15 @@ spec fn are_explained(lives: [Life], start: Track, plan: Plan, days: Int) -> Boo
     and every i, visit in plan.visits { is_explained(lives[i], visit, start, plan, days) }
 }
 
+// Whether each life that's reworked ends on a day when some of its stone is repacked.
+spec fn is_rework_real(lives: [Life], sleepers: [Sleeper], visits: [Visit]) -> Bool {
+  lives.size == visits.size and every i, visit in visits {
+    if lives[i].ending is :reworked {
+      is_worked(sleepers, visits, visit.repair.stretch, visit.day + lives[i].days)
+    }
+  }
+}
+
 spec fn is_report_due(plan: Plan, days: Int) -> Bool {
   days == plan.days
     or (0 < days < plan.days and plan.report_every > 0 and days % plan.report_every == 0)
@@ -196,6 +213,13 @@ spec fn are_borne_out(lives: [Life], reports: [Report], plan: Plan) -> Bool {
     }
   }
 }
+
+// The plan with the booked visits added after its own, and its order taken away.
+fn Plan.with_booked(self, booked: [Booking]) -> Plan {
+  Plan { ..self, visits: @visits + booked.map(one => one.visit), order: none }
+}
+
+spec fn Forecast.all_lives(self) -> [Life] { @lives + @booked.map(one => one.life) }
 
 // The rest of this file only serves the proofs.
 
@@ -290,10 +314,11 @@ spec fn marks_day(before: [Int], after: [Int], visits: [Visit], day: Int) -> Boo
   }
 }
 
-// Whether each sleeper has the last of the first `days` days when a visit covered it, or else 0.
+// Whether each sleeper has the last of the first `days` days when a visit covered it, if any did.
 spec fn are_last_visits(last_visited: [Int], visits: [Visit], days: Int) -> Bool {
   every at, last in last_visited {
-    (last == 0 or (last < days and any visit in visits { visit.works_on(at, last, last + 1) }))
+    (last == unvisited
+        or (last < days and any visit in visits { visit.works_on(at, last, last + 1) }))
       and every visit in visits { not visit.works_on(at, last + 1, days) }
   }
 }

@@ -1,0 +1,343 @@
+// What a forecast's claims about its standing order mean, and the lemmas that prove them. The
+// library never runs any of this.
+
+part of forecast
+
+// Whether `longer` is `visits` and then some more, in order of their days, all from `from` up to,
+// but not including, `to`.
+spec fn adds_days(visits: [Visit], longer: [Visit], from: Int, to: Int) -> Bool {
+  visits.is_prefix_of(longer) and every j in visits.size..longer.size {
+    from <= longer[j].day < to and every i in visits.size..j { longer[i].day <= longer[j].day }
+  }
+}
+
+// When a shift looks, a sleeper is resting if one of the plan's own visits has covered it that day,
+// or any visit has in the rest's number of days before.
+spec fn resting_on(day: Int, rest: Int, track_size: Int, own: [Visit], all: [Visit]) -> [Bool] {
+  range_list(0, track_size).map(at => {
+    (any visit in own { visit.works_on(at, day, day + 1) })
+      or any visit in all { visit.works_on(at, day - rest, day) }
+  })
+}
+
+spec fn is_shift(
+  shift: [Visit],
+  order: StandingOrder,
+  sleepers: [Sleeper],
+  limits: [Limit],
+  resting: [Bool],
+) -> Bool {
+  due = due_sleepers(order, sleepers, limits, resting)
+  is_right_shift(shift.map(visit => visit.repair.stretch), order, sleepers, limits, due)
+    and every visit in shift {
+      visit.repair.lift_limit == order.lift_limit and visit.repair.chord == order.chord
+    }
+}
+
+// Whether a day's visits, after the plan's own, are what its shift books once the plan's own have
+// been made. On a day with no shift there are none.
+spec fn is_booked_on(day: Int, dawn: Track, plan: Plan, visits: [Visit]) -> Bool {
+  if visits.size < plan.visits.size { return false }
+
+  shift = visits[plan.visits.size..].filter(visit => visit.day == day)
+  order = plan.order else return shift.is_empty()
+  if day < order.first_day or (day - order.first_day) % order.interval != 0 {
+    return shift.is_empty()
+  }
+
+  seen = after_visits(dawn, plan.visits, day) else return false
+  resting = resting_on(day, order.rest, seen.sleepers.size, plan.visits, visits)
+  is_shift(shift, order, seen.sleepers, plan.limits, resting)
+}
+
+// Whether `dated` is the plan with its order taken away, and with what that books in the first
+// `days` days added after its own visits. With no order, it's the plan itself.
+spec fn is_booked_up(dated: Plan, start: Track, plan: Plan, days: Size) -> Bool {
+  dated.order is none
+    and is_alike(plan, dated)
+    and adds_days(plan.visits, dated.visits, 0, days)
+    and every day in 0..days {
+      track_after(start, dated, day) is some(dawn) and is_booked_on(day, dawn, plan, dated.visits)
+    }
+}
+
+// Whether two plans differ only in their visits and orders.
+spec fn is_alike(plan: Plan, other: Plan) -> Bool {
+  other.days == plan.days
+    and other.services == plan.services
+    and other.limits == plan.limits
+    and other.report_every == plan.report_every
+}
+
+// The rest of this file only serves the proofs. Its lemmas show that booking a day's visits doesn't
+// change what was known of the days before.
+
+// What `resting_on` comes to, when it's read from each sleeper's last visit.
+spec fn resting_by_marks(last_visited: [Int], rest: Int, day: Int) -> [Bool] {
+  last_visited.map(last => last != unvisited and day - last <= rest)
+}
+
+spec fn books_on(day: Int, before: Plan, after: Plan) -> Bool {
+  is_alike(before, after) and adds_days(before.visits, after.visits, day, day + 1)
+}
+
+proof fn visits_go_in_turn(track: Track, first: [Visit], then: [Visit], day: Int) {
+  claim if after_visits(track, first, day) is some(between) {
+    identical(after_visits(track, first + then, day), after_visits(between, then, day))
+  }
+
+  if not then.is_empty() {
+    visits_go_in_turn(track, first, then[..then.size - 1], day)
+    prove (first + then)[..first.size + then.size - 1] == first + then[..then.size - 1]
+  }
+}
+
+proof fn other_days_change_nothing(
+  track: Track,
+  visits: [Visit],
+  longer: [Visit],
+  from: Int,
+  to: Int,
+  day: Int,
+) {
+  require adds_days(visits, longer, from, to), day < from or day >= to
+  decreases longer.size
+  claim identical(after_visits(track, longer, day), after_visits(track, visits, day))
+
+  if longer.size > visits.size {
+    other_days_change_nothing(track, visits, longer[..longer.size - 1], from, to, day)
+  } else {
+    prove longer == visits
+  }
+}
+
+proof fn other_days_lift_nothing(
+  visits: [Visit],
+  longer: [Visit],
+  from: Int,
+  to: Int,
+  first: Int,
+  end: Int,
+) {
+  require adds_days(visits, longer, from, to), end <= from or first >= to
+  claim every at: Int {
+    allowed_lift(longer, at, first, end) == allowed_lift(visits, at, first, end)
+  } by {
+    prove longer == visits + longer[visits.size..]
+    prove allowed_lift(longer[visits.size..], at, first, end) == 0
+  }
+}
+
+proof fn follows_both(
+  dawn: [Sleeper],
+  seen: [Sleeper],
+  left: [Sleeper],
+  first: [Visit],
+  then: [Visit],
+  day: Int,
+) {
+  require could_follow(dawn, seen, first, day, day + 1),
+    could_follow(seen, left, then, day, day + 1)
+  claim could_follow(dawn, left, first + then, day, day + 1)
+}
+
+proof fn booking_keeps_track(start: Track, before: Plan, after: Plan, day: Size, days: Size) {
+  require books_on(day, before, after), days <= day
+  decreases days
+  claim identical(track_after(start, after, days), track_after(start, before, days))
+
+  if days > 0 {
+    booking_keeps_track(start, before, after, day, days - 1)
+    if track_after(start, before, days - 1) is some(dawn) {
+      other_days_change_nothing(dawn, before.visits, after.visits, day, day + 1, days - 1)
+    }
+  }
+}
+
+proof fn booking_keeps_tracks(start: Track, before: Plan, after: Plan, day: Size) {
+  require books_on(day, before, after)
+  claim every days in 0..day + 1 {
+    identical(track_after(start, after, days), track_after(start, before, days))
+  } by {
+    booking_keeps_track(start, before, after, day, days)
+  }
+}
+
+proof fn booking_keeps_verdicts(start: Track, before: Plan, after: Plan, day: Size, made: Visit) {
+  require books_on(day, before, after)
+  claim every earlier in 0..day {
+    is_good_morning(start, after, made.repair.stretch, earlier)
+      == is_good_morning(start, before, made.repair.stretch, earlier)
+  } by {
+    booking_keeps_track(start, before, after, day, earlier)
+    if track_after(start, before, earlier) is some(dawn) {
+      other_days_change_nothing(dawn, before.visits, after.visits, day, day + 1, earlier)
+    }
+  }
+
+  claim every days in 0..day + 1 {
+    is_good_after(start, after, made.repair.stretch, days)
+      == is_good_after(start, before, made.repair.stretch, days)
+  } by {
+    booking_keeps_track(start, before, after, day, days)
+  }
+
+  claim every earlier in -1..day {
+    is_reworked(start.sleepers, after.visits, made, earlier)
+      == is_reworked(start.sleepers, before.visits, made, earlier)
+  } by {
+    prove every at in made.repair.stretch.start..made.repair.stretch.end {
+      is_repacked(start.sleepers, after.visits, at, made.day + 1, earlier + 1)
+        == is_repacked(start.sleepers, before.visits, at, made.day + 1, earlier + 1)
+    }
+  }
+}
+
+proof fn booking_keeps_lives(
+  lives: [Life],
+  more: [Life],
+  reports: [Report],
+  start: Track,
+  before: Plan,
+  after: Plan,
+  day: Size,
+  dawn: [Sleeper],
+) {
+  require books_on(day, before, after), more.size == after.visits.size, lives.is_prefix_of(more)
+  require every i in lives.size..more.size { more[i] == unmade }
+  require are_lives_so_far(lives, start, before, day, dawn), are_borne_out(lives, reports, before)
+  require none_is_reworked(lives, start.sleepers, before.visits, day - 1)
+  claim are_lives_so_far(more, start, after, day, dawn)
+  claim are_borne_out(more, reports, after)
+  claim none_is_reworked(more, start.sleepers, after.visits, day - 1)
+
+  prove every i, visit in after.visits {
+    is_explained(more[i], visit, start, after, day)
+      and (if more[i].ending is :holding {
+        not is_reworked(start.sleepers, after.visits, visit, day - 1)
+      })
+      and every lived in visit.day..visit.day + more[i].days {
+        lived < after.days
+          and is_good_morning(start, after, visit.repair.stretch, lived)
+          and is_good_after(start, after, visit.repair.stretch, lived + 1)
+      }
+  } by {
+    booking_keeps_verdicts(start, before, after, day, visit)
+    if i < lives.size {
+      prove before.visits[i] == visit and lives[i] == more[i]
+      prove is_explained(lives[i], visit, start, before, day)
+    }
+  }
+}
+
+proof fn booking_keeps_following(
+  earlier: [Sleeper],
+  later: [Sleeper],
+  visits: [Visit],
+  longer: [Visit],
+  day: Int,
+  from: Int,
+  to: Int,
+) {
+  require adds_days(visits, longer, day, day + 1),
+    to <= day,
+    could_follow(earlier, later, visits, from, to)
+  claim could_follow(earlier, later, longer, from, to)
+
+  other_days_lift_nothing(visits, longer, day, day + 1, from, to)
+}
+
+proof fn booking_keeps_reports(
+  reports: [Report],
+  counts: [Size],
+  start: Track,
+  before: Plan,
+  after: Plan,
+  day: Size,
+  dawn: [Sleeper],
+) {
+  require books_on(day, before, after), are_counts(counts, start, before, day)
+  require are_reports_so_far(reports, start, before, day),
+    lead_to(start.sleepers, reports, dawn, before.visits, day)
+  claim are_counts(counts, start, after, day)
+  claim are_reports_so_far(reports, start, after, day)
+  claim lead_to(start.sleepers, reports, dawn, after.visits, day)
+
+  booking_keeps_tracks(start, before, after, day)
+  booking_keeps_following(start.sleepers, dawn, before.visits, after.visits, day, 0, day)
+  prove every one in reports {
+    could_follow(start.sleepers, one.profile, after.visits, 0, one.days)
+      and could_follow(one.profile, dawn, after.visits, one.days, day)
+  } by {
+    booking_keeps_following(
+      start.sleepers,
+      one.profile,
+      before.visits,
+      after.visits,
+      day,
+      0,
+      one.days,
+    )
+    booking_keeps_following(one.profile, dawn, before.visits, after.visits, day, one.days, day)
+  }
+
+  prove every j, later in reports {
+    every i in 0..j {
+      could_follow(reports[i].profile, later.profile, after.visits, reports[i].days, later.days)
+    }
+  } by {
+    booking_keeps_following(
+      reports[i].profile,
+      later.profile,
+      before.visits,
+      after.visits,
+      day,
+      reports[i].days,
+      later.days,
+    )
+  }
+}
+
+proof fn booking_keeps_shift(
+  earlier: Int,
+  dawn: Track,
+  plan: Plan,
+  visits: [Visit],
+  longer: [Visit],
+  day: Int,
+) {
+  require adds_days(visits, longer, day, day + 1),
+    earlier < day,
+    is_booked_on(earlier, dawn, plan, visits)
+  claim is_booked_on(earlier, dawn, plan, longer)
+
+  own = plan.visits.size
+  prove longer[own..] == visits[own..] + longer[visits.size..]
+  prove longer[visits.size..].filter(visit => visit.day == earlier).is_empty()
+  prove longer[own..].filter(visit => visit.day == earlier)
+    == visits[own..].filter(visit => visit.day == earlier)
+  if plan.order is some(order) and after_visits(dawn, plan.visits, earlier) is some(seen) {
+    prove resting_on(earlier, order.rest, seen.sleepers.size, plan.visits, longer)
+      == resting_on(earlier, order.rest, seen.sleepers.size, plan.visits, visits)
+  }
+}
+
+proof fn book_a_day_further(start: Track, plan: Plan, before: Plan, after: Plan, day: Size) {
+  require day < plan.days,
+    is_booked_up(before, start, plan, day),
+    books_on(day, before, after),
+    after.order is none
+  require track_after(start, before, day) is some(dawn)
+    and is_booked_on(day, dawn, plan, after.visits)
+  claim is_booked_up(after, start, plan, day + 1)
+
+  booking_keeps_tracks(start, before, after, day)
+  prove every earlier in 0..day {
+    track_after(start, after, earlier) is some(then)
+      and is_booked_on(earlier, then, plan, after.visits)
+  } by {
+    if track_after(start, before, earlier) is some(was) {
+      booking_keeps_shift(earlier, was, plan, before.visits, after.visits, day)
+    }
+  }
+}
