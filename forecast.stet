@@ -1,10 +1,10 @@
 // Follows a plan of traffic and repairs day by day, and finds how long each repair lasts.
 
-part forecast_rules, booking_rules
+part forecast_rules, booking_rules, replay_proofs
 
 import ./limits {
-  Limit, Restriction, are_needed, count_restricted, find_restrictions, is_clear, is_unrestricted,
-  number_restricted,
+  Limit, Restriction, are_needed, needs_are_unique, count_restricted, find_restrictions, is_clear,
+  is_unrestricted, number_restricted,
 }
 import ./shift { StandingOrder, due_sleepers, is_right_shift }
 import ./survey { Sleeper, Stretch, has_only_sunk, have_only_sunk }
@@ -75,6 +75,7 @@ const unvisited = -1
 // Works out what a plan would do to the track, which is itself left as it is.
 export fn forecast(start: Track, plan: Plan) -> Forecast fails Problem {
   // The booked visits are just those that the order's shifts call for, in the order made.
+  claim if succeeds { plan.with_booked(result.booked) returns _ }
   claim if succeeds {
     is_booked_up(plan.with_booked(result.booked), start, plan, plan.days)
   }

@@ -1,5 +1,7 @@
 // Finds the stretches of track that need a speed restriction.
 
+part limits_proofs
+
 import ./survey { Depth, Sleeper, Stretch, twice_dip }
 
 // In kilometers an hour. A restriction to 0 closes the line.
