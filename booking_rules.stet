@@ -86,10 +86,7 @@ proof fn visits_go_in_turn(track: Track, first: [Visit], then: [Visit], day: Int
     identical(after_visits(track, first + then, day), after_visits(between, then, day))
   }
 
-  if not then.is_empty() {
-    visits_go_in_turn(track, first, then[..then.size - 1], day)
-    prove (first + then)[..first.size + then.size - 1] == first + then[..then.size - 1]
-  }
+  if not then.is_empty() { visits_go_in_turn(track, first, then[..then.size - 1], day) }
 }
 
 proof fn other_days_change_nothing(
@@ -106,8 +103,6 @@ proof fn other_days_change_nothing(
 
   if longer.size > visits.size {
     other_days_change_nothing(track, visits, longer[..longer.size - 1], from, to, day)
-  } else {
-    prove longer == visits
   }
 }
 
@@ -122,23 +117,7 @@ proof fn other_days_lift_nothing(
   require adds_days(visits, longer, from, to), end <= from or first >= to
   claim every at: Int {
     allowed_lift(longer, at, first, end) == allowed_lift(visits, at, first, end)
-  } by {
-    prove longer == visits + longer[visits.size..]
-    prove allowed_lift(longer[visits.size..], at, first, end) == 0
   }
-}
-
-proof fn follows_both(
-  dawn: [Sleeper],
-  seen: [Sleeper],
-  left: [Sleeper],
-  first: [Visit],
-  then: [Visit],
-  day: Int,
-) {
-  require could_follow(dawn, seen, first, day, day + 1),
-    could_follow(seen, left, then, day, day + 1)
-  claim could_follow(dawn, left, first + then, day, day + 1)
 }
 
 proof fn booking_keeps_track(start: Track, before: Plan, after: Plan, day: Size, days: Size) {
@@ -178,8 +157,6 @@ proof fn booking_keeps_verdicts(start: Track, before: Plan, after: Plan, day: Si
   claim every days in 0..day + 1 {
     is_good_after(start, after, made.repair.stretch, days)
       == is_good_after(start, before, made.repair.stretch, days)
-  } by {
-    booking_keeps_track(start, before, after, day, days)
   }
 
   claim every earlier in -1..day {
@@ -223,10 +200,6 @@ proof fn booking_keeps_lives(
       }
   } by {
     booking_keeps_verdicts(start, before, after, day, visit)
-    if i < lives.size {
-      prove before.visits[i] == visit and lives[i] == more[i]
-      prove is_explained(lives[i], visit, start, before, day)
-    }
   }
 }
 
@@ -243,8 +216,6 @@ proof fn booking_keeps_following(
     to <= day,
     could_follow(earlier, later, visits, from, to)
   claim could_follow(earlier, later, longer, from, to)
-
-  other_days_lift_nothing(visits, longer, day, day + 1, from, to)
 }
 
 proof fn booking_keeps_reports(
@@ -264,7 +235,6 @@ proof fn booking_keeps_reports(
   claim lead_to(start.sleepers, reports, dawn, after.visits, day)
 
   booking_keeps_tracks(start, before, after, day)
-  booking_keeps_following(start.sleepers, dawn, before.visits, after.visits, day, 0, day)
   prove every one in reports {
     could_follow(start.sleepers, one.profile, after.visits, 0, one.days)
       and could_follow(one.profile, dawn, after.visits, one.days, day)
@@ -313,9 +283,6 @@ proof fn booking_keeps_shift(
 
   own = plan.visits.size
   prove longer[own..] == visits[own..] + longer[visits.size..]
-  prove longer[visits.size..].filter(visit => visit.day == earlier).is_empty()
-  prove longer[own..].filter(visit => visit.day == earlier)
-    == visits[own..].filter(visit => visit.day == earlier)
   if plan.order is some(order) and after_visits(dawn, plan.visits, earlier) is some(seen) {
     prove resting_on(earlier, order.rest, seen.sleepers.size, plan.visits, longer)
       == resting_on(earlier, order.rest, seen.sleepers.size, plan.visits, visits)

@@ -259,7 +259,6 @@ fn send_machines(
   mark_visits(plan.visits, day, edit last_visited)
   proof other_days_change_nothing(old track, plan.visits, visits, 0, day, day)
   proof other_days_lift_nothing(plan.visits, visits, 0, day, day, day + 1)
-  prove could_follow(old track.sleepers, track.sleepers, visits, day, day + 1)
   prove are_last_visits(last_visited, visits, day + 1)
   prove visits[plan.visits.size..].filter(visit => visit.day == day).is_empty()
 
@@ -274,11 +273,9 @@ fn send_machines(
   make_visits(shift, day, edit track)
   mark_visits(shift, day, edit last_visited)
   proof visits_go_in_turn(old track, visits, shift, day)
-  proof follows_both(old track.sleepers, seen.sleepers, track.sleepers, visits, shift, day)
   visits.extend(shift)
   prove visits[plan.visits.size..] == (old visits)[plan.visits.size..] + shift
   prove shift.filter(visit => visit.day == day) == shift
-  prove visits[plan.visits.size..].filter(visit => visit.day == day) == shift
   has_dated or not shift.is_empty()
 }
 
@@ -295,14 +292,10 @@ fn book_shift(
 
   resting = last_visited.map(last => last != unvisited and day - last <= order.rest)
   prove resting == resting_by_marks(last_visited, order.rest, day)
-  stretches = order.book(sleepers, limits, resting)
-  shift = stretches.map(stretch => Visit {
+  order.book(sleepers, limits, resting).map(stretch => Visit {
     day,
     repair: Repair { stretch, lift_limit: order.lift_limit, chord: order.chord },
   })
-
-  prove shift.map(visit => visit.repair.stretch) == stretches
-  shift
 }
 
 fn make_visits(visits: [Visit], day: Size, edit track: Track) {

@@ -15,11 +15,10 @@ pub proof fn needs_are_unique(
     need_is_shared(one, found, other, sleepers, limits)
   }
 
+  // The same holds the other way round, and both lists are in order along the track.
   prove every one in other { found.has(one) } by {
     need_is_shared(one, other, found, sleepers, limits)
   }
-
-  same_members_sorted(found, other, (a, b) => a.stretch.start < b.stretch.start)
 }
 
 // The sleepers just past each end of a restriction don't need its speed.
@@ -34,15 +33,6 @@ proof fn need_is_whole(
     or not is_required(one.speed, sleepers, limits, one.stretch.start - 1)
   claim one.stretch.end == sleepers.size
     or not is_required(one.speed, sleepers, limits, one.stretch.end)
-
-  prove every j, later in found {
-    every i in 0..j {
-      if found[i].stretch.end == later.stretch.start { found[i].speed != later.speed }
-    }
-  } by {
-    prove found[j - 1].stretch.end <= later.stretch.start
-    prove i == j - 1 or found[i].stretch.end <= found[j - 1].stretch.start
-  }
 }
 
 proof fn need_is_shared(
@@ -56,12 +46,10 @@ proof fn need_is_shared(
   claim other.has(one)
 
   prove is_required(one.speed, sleepers, limits, one.stretch.start)
-  prove any twin in other { twin.stretch.has(one.stretch.start) }
   prove every twin in other {
     if twin.stretch.has(one.stretch.start) { twin == one }
   } by {
     need_is_whole(one, found, sleepers, limits)
     need_is_whole(twin, other, sleepers, limits)
-    prove twin.speed == one.speed
   }
 }

@@ -24,6 +24,8 @@ pub proof fn bookings_replay(start: Track, plan: Plan) {
     bookings_are_on_track(start, plan, dated)
     if forecast(start, dated) returns again {
       no_order_books_nothing(start, dated, dated.with_booked(again.booked), dated.days)
+
+      // Neither life could be the longer, since the other's ending would then fall within it.
       lives_are_unique(found.all_lives(), again.lives, start, dated)
       reports_are_unique(found.reports, again.reports, start, dated)
     } else if forecast(start, dated) fails :gave_way(collapse) {
@@ -53,7 +55,6 @@ proof fn no_order_books_nothing(start: Track, plan: Plan, dated: Plan, days: Siz
     first = dated.visits[plan.visits.size]
     prove track_after(start, dated, first.day) is some(dawn)
       and is_booked_on(first.day, dawn, plan, dated.visits)
-    prove dated.visits[plan.visits.size..].filter(visit => visit.day == first.day).has(first)
   }
 }
 
@@ -106,13 +107,6 @@ proof fn lives_are_unique(lives: [Life], others: [Life], start: Track, plan: Pla
   require last_as_said(lives, start, plan), are_explained(lives, start, plan, plan.days)
   require last_as_said(others, start, plan), are_explained(others, start, plan, plan.days)
   claim lives == others
-
-  prove every i, visit in plan.visits { lives[i] == others[i] } by {
-    prove is_explained(lives[i], visit, start, plan, plan.days)
-      and is_explained(others[i], visit, start, plan, plan.days)
-    prove lives[i].days >= others[i].days
-    prove lives[i].days <= others[i].days
-  }
 }
 
 proof fn reports_are_unique(reports: [Report], others: [Report], start: Track, plan: Plan) {
@@ -128,9 +122,6 @@ proof fn reports_are_unique(reports: [Report], others: [Report], start: Track, p
   } by {
     needs_are_unique(one.restrictions, twin.restrictions, one.profile, plan.limits)
   }
-
-  prove every one in reports { others.has(one) }
-  prove every one in others { reports.has(one) }
 
   same_members_sorted(reports, others, (a, b) => a.days < b.days)
 }

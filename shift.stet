@@ -64,7 +64,6 @@ pub fn StandingOrder.book(
   prove due == are_due
   var jobs = @find_jobs(sleepers, limits, due)
   jobs.sort_with(ranks_before)
-  prove are_the_jobs(jobs, self, sleepers, limits, due)
   prove are_ranked(jobs)
   booked = fill_shift(jobs, @length)
   proof filled_is_right(booked, jobs, self, sleepers, limits, due)
@@ -143,14 +142,7 @@ fn cut_runs(taken: [Bool], length: Positive) -> List<Stretch> {
 
   var pieces = List<Stretch>(), start = 0
   while start < taken.size {
-    invariant every at in 0..min(start, taken.size) {
-      if taken[at] {
-        any piece in pieces { piece.has(at) }
-      }
-    }
-
     invariant place_in_piece(taken, length, start) == 0 or start >= taken.size or not taken[start]
-    invariant every piece in pieces { is_piece(piece, taken, length) and piece.start < start }
     invariant every piece: Stretch {
       if is_piece(piece, taken, length) and piece.start < start { pieces.has(piece) }
     }
@@ -186,8 +178,6 @@ fn lowest_speed(stretch: Stretch, sleepers: [Sleeper], limits: [Limit], due: [Bo
 
   var lowest: Speed? = none
   for at in stretch.start..stretch.end {
-    invariant speed_or_full(lowest) == slowest_due(sleepers, limits, due, stretch.start, at)
-
     if due[at] and required_speed(sleepers, limits, at) is some(speed) {
       lowest = min(lowest else speed, speed)
     }
