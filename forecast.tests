@@ -493,3 +493,34 @@ test "the booked visits, dated by hand, give the same reports, lives and counts"
   expect forecast(track, Plan { ..plan, visits: plan.visits + found.booked_visits(), order: none })
     == Forecast { ..found, lives, booked: [] }
 }
+
+test "with no rest, a place that can't be cured keeps the machine from one that can" {
+  var survey = pitted_track([(57, 13), (80, 9)])
+  for at in 40..60 { survey[at].is_on_bridge = true }
+  order = StandingOrder { ..nightly, length: 11 }
+  expect with_order(survey, 3, order).booked_visits() == [0, 1, 2].map(day => tamping(day, 52, 63))
+  expect with_order(survey, 3, StandingOrder { ..order, rest: 1 }).booked_visits()
+    == [tamping(0, 52, 63), tamping(1, 75, 86), tamping(2, 52, 63)]
+}
+
+test "the rest of a job that was cut isn't carried forward" {
+  // The first shift leaves 50..56. The next finds only sleeper 50 due, and cuts its margin afresh.
+  order = StandingOrder { ..nightly, length: 6, rest: 9 }
+  expect with_order(pitted_track([(49, 20), (50, 20)]), 2, order).booked_visits()
+    == [tamping(0, 44, 50), tamping(1, 45, 51)]
+}
+
+test "track that gives way under an order says when" {
+  var survey = level_track(9)
+  for edit sleeper in survey { sleeper.height = -9_999_999_900 }
+  track = Track(Design {}, survey)
+
+  // Repacking loosens the stone, so it gives way well before the day 24 of a plan with no order.
+  order = StandingOrder { ..nightly, triggers: [Trigger { defect: :gap, size: 0 }], first_day: 5 }
+  expect forecast(track, Plan { ..plan_of(30, []), order }) fails :gave_way(Collapse {
+    day: 5,
+    sleeper: 0,
+  })
+
+  expect forecast(track, Plan { ..plan_of(5, []), order }) succeeds
+}
