@@ -52,7 +52,7 @@ pub fn StandingOrder.book(
     every i in 0..j { result[i].end <= one.start or one.end <= result[i].start }
   }
 
-  // It isn't sent where nothing is due, or where it could do nothing.
+  // It isn't sent where nothing is due, or where there's only bridge.
   claim every one in result { has_work(one, sleepers, are_due) }
 
   // Nor does it stay at home while a sleeper that it could repack is due.
