@@ -3,8 +3,8 @@
 part forecast_rules, booking_rules, replay_proofs
 
 import ./limits {
-  Limit, Restriction, are_needed, needs_are_unique, count_restricted, find_restrictions, is_clear,
-  is_unrestricted, number_restricted,
+  Inspection, Limit, Restriction, are_needed, needs_are_unique, find_restrictions, is_unrestricted,
+  number_restricted,
 }
 import ./shift { StandingOrder, due_sleepers, is_right_shift }
 import ./survey { Sleeper, Stretch, has_only_sunk, have_only_sunk }
@@ -145,9 +145,7 @@ export fn forecast(start: Track, plan: Plan) -> Forecast fails Problem {
 
   // The last day when a machine came over each sleeper.
   var last_visited = List.filled(start.sleepers.size, unvisited)
-
-  // Settlement shows in steps, so a quiet line goes for days without needing to be counted again.
-  var counted = List<Sleeper>(), count = 0
+  var inspection = Inspection([], plan.limits)
   for day in 0..plan.days {
     invariant is_booked_up(dated, start, plan, day)
     invariant track_after(start, dated, day) is some(now) and identical(now, track)
@@ -156,7 +154,7 @@ export fn forecast(start: Track, plan: Plan) -> Forecast fails Problem {
     invariant are_last_visits(last_visited, dated.visits, day)
     invariant last_visited.size == start.sleepers.size
     invariant are_counts(counts, start, dated, day)
-    invariant count == number_restricted(counted, plan.limits)
+    invariant inspection.limits == plan.limits
 
     // The reports so far keep every claim above, and the next could follow from each of them.
     invariant are_reports_so_far(reports, start, dated, day)
@@ -178,7 +176,8 @@ export fn forecast(start: Track, plan: Plan) -> Forecast fails Problem {
     proof book_a_day_further(start, plan, before, dated, day)
     proof compare_rework(start.sleepers, track.sleepers, dated.visits, day)
     if has_visits {
-      judge_morning(dated, day, track.sleepers, last_visited, edit lives)
+      inspection.update(track.sleepers)
+      judge_morning(dated, day, inspection, last_visited, edit lives)
     }
 
     prove none_is_reworked(lives, start.sleepers, dated.visits, day)
@@ -196,13 +195,9 @@ export fn forecast(start: Track, plan: Plan) -> Forecast fails Problem {
       start.sleepers, reports, dawn.sleepers, track.sleepers, dated.visits, day,
     )
 
-    judge_evening(dated, track.sleepers, edit lives)
-    if counted != track.sleepers {
-      counted = track.sleepers
-      count = count_restricted(counted, plan.limits)
-    }
-
-    counts.push(count)
+    inspection.update(track.sleepers)
+    judge_evening(dated, inspection, edit lives)
+    counts.push(inspection.count)
     if plan.reports_after(day + 1) { reports.push(report(day + 1, track.sleepers, plan.limits)) }
   }
 
@@ -358,11 +353,14 @@ fn Visit.is_half_redone(self, sleepers: [Sleeper], last_visited: [Int]) -> Bool 
 fn judge_morning(
   plan: Plan,
   day: Size,
-  sleepers: [Sleeper],
+  inspection: Inspection,
   last_visited: [Int],
   edit lives: [Life],
 ) {
+  spec sleepers = inspection.sleepers
+
   require lives.size == plan.visits.size
+  proved require inspection.limits == plan.limits
   proved require last_visited.size == sleepers.size,
     are_last_visits(last_visited, plan.visits, day + 1)
   proved require none_is_reworked(lives, sleepers, plan.visits, day - 1)
@@ -373,16 +371,16 @@ fn judge_morning(
   for i, visit in plan.visits {
     stretch = visit.repair.stretch
     if visit.day == day {
-      has_worked = is_clear(sleepers, plan.limits, stretch)
+      has_worked = inspection.is_clear(stretch)
       lives[i] = Life { days: 0, ending: if has_worked { :holding } else { :ineffective } }
     } else if lives[i].ending is :holding {
       // Counting is slow, and only a visit to the stretch can change the answer.
       is_visited = last_visited[stretch.start..stretch.end].has(day)
       proof marks_show_rework(sleepers, last_visited, plan.visits, visit, day)
       proof rework_takes_work(sleepers, plan.visits, visit, day)
-      if is_visited and visit.is_half_redone(sleepers, last_visited) {
+      if is_visited and visit.is_half_redone(inspection.sleepers, last_visited) {
         lives[i].ending = :reworked
-      } else if not is_clear(sleepers, plan.limits, stretch) {
+      } else if not inspection.is_clear(stretch) {
         lives[i].ending = :restricted
       }
     }
@@ -390,15 +388,18 @@ fn judge_morning(
 }
 
 // Adds a day to the life of each repair that's still good, and ends the others.
-fn judge_evening(plan: Plan, sleepers: [Sleeper], edit lives: [Life]) {
+fn judge_evening(plan: Plan, inspection: Inspection, edit lives: [Life]) {
+  spec sleepers = inspection.sleepers
+
   require lives.size == plan.visits.size
+  proved require inspection.limits == plan.limits
   claim every k, one in plan.visits {
     is_aged((old lives)[k], lives[k], is_unrestricted(sleepers, plan.limits, one.repair.stretch))
   }
 
   for i, visit in plan.visits {
     if lives[i].ending is not :holding { continue }
-    if is_clear(sleepers, plan.limits, visit.repair.stretch) {
+    if inspection.is_clear(visit.repair.stretch) {
       lives[i].days += 1
     } else {
       lives[i].ending = :restricted

@@ -105,10 +105,9 @@ pub fn Defect.is_found(self, size: Depth, sleepers: [Sleeper], at: Size) -> Bool
   }
 }
 
-// Returns the lowest speed of the rows that apply at a sleeper, or none if no row does.
-pub fn required_speed(sleepers: [Sleeper], limits: [Limit], at: Size) -> Speed? {
+// Returns the lowest speed of the rows that find their defects at a sleeper, or none if none does.
+pub fn defect_speed(sleepers: [Sleeper], limits: [Limit], at: Size) -> Speed? {
   require at < sleepers.size
-  claim is_required(result, sleepers, limits, at)
   claim allowed_speed(sleepers, limits, at)
     == if result is some(speed) { speed } else { full_speed }
 
@@ -122,21 +121,32 @@ pub fn required_speed(sleepers: [Sleeper], limits: [Limit], at: Size) -> Speed? 
   lowest
 }
 
+spec fn are_required(speeds: [Speed?], sleepers: [Sleeper], limits: [Limit]) -> Bool {
+  speeds.size == sleepers.size
+    and every at, speed in speeds { is_required(speed, sleepers, limits, at) }
+}
+
+// Returns the lowest speed that the table requires at each sleeper, or none where it requires none.
+fn required_speeds(sleepers: [Sleeper], limits: [Limit]) -> List<Speed?> {
+  claim are_required(result, sleepers, limits)
+
+  var speeds: List<Speed?> = List.filled(sleepers.size, none)
+  for limit in limits { limit.impose(sleepers, edit speeds) }
+  speeds
+}
+
+// Brings each sleeper that the row covers down to its speed, unless it's already slower.
+fn Limit.impose(self, sleepers: [Sleeper], edit speeds: [Speed?]) {
+  require speeds.size == sleepers.size
+
+  for at in 0..sleepers.size {
+    if @defect.is_found(@size, sleepers, at) { speeds[at] = min(speeds[at] else @speed, @speed) }
+  }
+}
+
 pub spec fn is_unrestricted(sleepers: [Sleeper], limits: [Limit], stretch: Stretch) -> Bool {
   stretch.end <= sleepers.size
     and every at in stretch.start..stretch.end { is_required(none, sleepers, limits, at) }
-}
-
-// Whether no sleeper of a stretch needs a restriction.
-pub fn is_clear(sleepers: [Sleeper], limits: [Limit], stretch: Stretch) -> Bool {
-  require stretch.end <= sleepers.size
-  claim result == is_unrestricted(sleepers, limits, stretch)
-
-  for at in stretch.start..stretch.end {
-    if required_speed(sleepers, limits, at) is not none { return false }
-  }
-
-  true
 }
 
 pub spec fn number_restricted(sleepers: [Sleeper], limits: [Limit]) -> Int {
@@ -145,16 +155,42 @@ pub spec fn number_restricted(sleepers: [Sleeper], limits: [Limit]) -> Int {
   })
 }
 
-// Returns how many sleepers need a restriction.
-pub fn count_restricted(sleepers: [Sleeper], limits: [Limit]) -> Size {
-  claim result == number_restricted(sleepers, limits)
+// A profile that has been measured against a table, so that it's cheap to ask about any stretch.
+pub type Inspection {
+  pub readonly sleepers: List<Sleeper>,
+  pub readonly limits: List<Limit>,
+  speeds: List<Speed?>,
+  // How many sleepers need a restriction.
+  pub readonly count: Size,
+}
+  claim are_required(@speeds, @sleepers, @limits)
+  claim @count == number_restricted(@sleepers, @limits)
 
-  var count = 0
-  for at in 0..sleepers.size {
-    if required_speed(sleepers, limits, at) is not none { count += 1 }
+pub fn Inspection.new(sleepers: [Sleeper], limits: [Limit]) -> Inspection {
+  claim result.sleepers == sleepers and result.limits == limits
+
+  speeds = required_speeds(sleepers, limits)
+  count = speeds.count(speed => speed is not none)
+  Inspection { sleepers, limits, speeds, count }
+}
+
+// Settlement shows in steps, so a quiet line goes for days without needing to be measured again.
+pub fn Inspection.update(edit self, sleepers: [Sleeper]) {
+  claim @sleepers == sleepers and @limits == old @limits
+
+  if @sleepers != sleepers { self = Inspection(sleepers, @limits) }
+}
+
+// Whether no sleeper of a stretch needs a restriction.
+pub fn Inspection.is_clear(self, stretch: Stretch) -> Bool {
+  require stretch.end <= @sleepers.size
+  claim result == is_unrestricted(@sleepers, @limits, stretch)
+
+  for at in stretch.start..stretch.end {
+    if @speeds[at] is not none { return false }
   }
 
-  count
+  true
 }
 
 // Whether `found` is the one right list of restrictions for a profile.
@@ -186,7 +222,7 @@ export fn find_restrictions(sleepers: [Sleeper], limits: [Limit]) -> List<Restri
     }
   }
 
-  join_runs(List.filled_by(sleepers.size, at => required_speed(sleepers, limits, at)))
+  join_runs(required_speeds(sleepers, limits))
 }
 
 // Whether the restrictions say just what `speeds` does, for the sleepers before `end`.

@@ -19,8 +19,8 @@ test "a deeper dip gets the lower speed, whatever the order of the rows" {
 }
 
 test "a defect of exactly the row's size counts, and half a micrometer less doesn't" {
-  expect required_speed(sleepers_at([0, 0, -5_000, 0, 0]), dip_limits, 2) == 80
-  expect required_speed(sleepers_at([-1, 0, -5_000, 0, 0]), dip_limits, 2) is none
+  expect required_speeds(sleepers_at([0, 0, -5_000, 0, 0]), dip_limits)[2] == 80
+  expect required_speeds(sleepers_at([-1, 0, -5_000, 0, 0]), dip_limits)[2] is none
 }
 
 test "a steady gradient needs no restriction, even at its ends" {

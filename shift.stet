@@ -2,7 +2,7 @@
 
 part shift_rules
 
-import ./limits { Limit, Speed, Trigger, allowed_speed, full_speed, has_defect, required_speed }
+import ./limits { Limit, Speed, Trigger, allowed_speed, full_speed, has_defect, defect_speed }
 import ./survey { Depth, Sleeper, Stretch }
 
 pub type Positive = Size where it >= 1
@@ -98,7 +98,7 @@ fn StandingOrder.calls_for(self, sleepers: [Sleeper], limits: [Limit], at: Size)
   claim result == is_called_for(self, sleepers, limits, at)
 
   @triggers.any(trigger => trigger.defect.is_found(trigger.size, sleepers, at))
-    or required_speed(sleepers, limits, at) is not none
+    or defect_speed(sleepers, limits, at) is not none
 }
 
 // Marks each sleeper that's within `margin` of a due one.
@@ -178,7 +178,7 @@ fn lowest_speed(stretch: Stretch, sleepers: [Sleeper], limits: [Limit], due: [Bo
 
   var lowest: Speed? = none
   for at in stretch.start..stretch.end {
-    if due[at] and required_speed(sleepers, limits, at) is some(speed) {
+    if due[at] and defect_speed(sleepers, limits, at) is some(speed) {
       lowest = min(lowest else speed, speed)
     }
   }
