@@ -15,7 +15,13 @@ pub type Defect = dip(Reach) | hump(Reach) | gap
 
 // One row of the user's table: where the defect is at least `size` micrometers, trains go no
 // faster than `speed` kilometers an hour. The rows may be in any order.
-pub data Limit { defect: Defect, size: Depth, speed: Speed }
+pub data Limit {
+  defect: Defect,
+  size: Depth,
+  speed: Speed,
+  // The speed also covers this many sleepers on each side of the defect, as far as the track goes.
+  clearance: Size = 0,
+}
 
 // A row that calls for a repair and not for a speed. It's measured as the table's rows are.
 pub data Trigger { defect: Defect, size: Depth }
@@ -48,24 +54,32 @@ spec fn is_breached(limit: Limit, sleepers: [Sleeper], at: Int) -> Bool {
   has_defect(limit.defect, limit.size, sleepers, at)
 }
 
+// Whether a row finds its defect at a sleeper, or within its clearance of it.
+spec fn covers(limit: Limit, sleepers: [Sleeper], at: Int) -> Bool {
+  any near in 0..sleepers.size {
+    is_breached(limit, sleepers, near) and near - limit.clearance <= at <= near + limit.clearance
+  }
+}
+
 // Whether `speed` is the lowest that the table requires at a sleeper, or none if it requires none.
 spec fn is_required(speed: Speed?, sleepers: [Sleeper], limits: [Limit], at: Int) -> Bool {
   require 0 <= at < sleepers.size
 
   if speed is some(lowest) {
-    (any limit in limits { is_breached(limit, sleepers, at) and limit.speed == lowest })
+    (any limit in limits { covers(limit, sleepers, at) and limit.speed == lowest })
       and every limit in limits {
-        if is_breached(limit, sleepers, at) { lowest <= limit.speed }
+        if covers(limit, sleepers, at) { lowest <= limit.speed }
       }
   } else {
-    every limit in limits { not is_breached(limit, sleepers, at) }
+    every limit in limits { not covers(limit, sleepers, at) }
   }
 }
 
 // Stands for no restriction where claims compare speeds, since it's faster than any.
 pub const full_speed = 1_001
 
-// The lowest speed that the table requires at a sleeper, or `full_speed` if it requires none.
+// The lowest speed of the rows that find their defects at a sleeper, or `full_speed` if none does.
+// It leaves out clearances, as a standing order does.
 pub spec fn allowed_speed(sleepers: [Sleeper], limits: [Limit], at: Int) -> Int {
   require 0 <= at < sleepers.size
   claim result <= full_speed
@@ -139,8 +153,13 @@ fn required_speeds(sleepers: [Sleeper], limits: [Limit]) -> List<Speed?> {
 fn Limit.impose(self, sleepers: [Sleeper], edit speeds: [Speed?]) {
   require speeds.size == sleepers.size
 
+  // Each stretch starts no earlier than the last one ended, so a long clearance costs no more.
+  var end = 0
   for at in 0..sleepers.size {
-    if @defect.is_found(@size, sleepers, at) { speeds[at] = min(speeds[at] else @speed, @speed) }
+    if not @defect.is_found(@size, sleepers, at) { continue }
+    start = max(at - @clearance, end)
+    end = min(at + @clearance + 1, sleepers.size)
+    for near in start..end { speeds[near] = min(speeds[near] else @speed, @speed) }
   }
 }
 
@@ -213,11 +232,13 @@ export fn find_restrictions(sleepers: [Sleeper], limits: [Limit]) -> List<Restri
   // Each sleeper is in at most one restriction, at the lowest speed that the table requires there.
   claim are_needed(result, sleepers, limits)
 
-  // No train is let over a defect faster than any row allows.
+  // No train is let over a defect, or within its clearance, faster than any row allows.
   claim every at in 0..sleepers.size {
     every limit in limits {
       if is_breached(limit, sleepers, at) {
-        any one in result { one.stretch.has(at) and one.speed <= limit.speed }
+        every near in max(at - limit.clearance, 0)..min(at + limit.clearance + 1, sleepers.size) {
+          any one in result { one.stretch.has(near) and one.speed <= limit.speed }
+        }
       }
     }
   }

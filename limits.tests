@@ -1,4 +1,4 @@
-import ./samples { level_track, sleepers_at }
+import ./samples { level_track, pit_limit, pit_limits, pitted_track, sleepers_at }
 
 const dip_limits: [Limit; 2] = [
   Limit { defect: :dip(2), size: 5_000, speed: 80 },
@@ -59,4 +59,43 @@ test "a dip at the track's end is missed, though it's found further in" {
 test "an empty track or an empty table has no restrictions" {
   expect find_restrictions([], dip_limits).is_empty()
   expect find_restrictions(level_track(5), []).is_empty()
+}
+
+test "a clearance covers each side of a defect, and is 0 unless given" {
+  survey = pitted_track([(50, 9)])
+  expect find_restrictions(survey, [pit_limit(10)]) == [restriction(40, 61, 80)]
+  expect find_restrictions(survey, [pit_limit(0)]) == [restriction(50, 51, 80)]
+  expect find_restrictions(survey, pit_limits[..1]) == [restriction(50, 51, 80)]
+  expect find_restrictions(pitted_track([(50, 7)]), [pit_limit(10)]).is_empty()
+}
+
+test "a clearance stops at the ends of the track" {
+  expect find_restrictions(pitted_track([(3, 9), (95, 9)]), [pit_limit(10)])
+    == [restriction(0, 14, 80), restriction(85, 100, 80)]
+  expect find_restrictions(pitted_track([(50, 9)]), [pit_limit(each(1_000, 1 << 56))])
+    == [restriction(0, 100, 80)]
+}
+
+test "each row has its own clearance" {
+  var survey = pitted_track([(20, 9)])
+  for at in 70..73 { survey[at].gap = 5_000 }
+  rows = [pit_limit(10), Limit { defect: :gap, size: 4_000, speed: 40, clearance: 3 }]
+  expect find_restrictions(survey, rows) == [restriction(10, 31, 80), restriction(67, 76, 40)]
+}
+
+test "a clearance carries on over a bridge" {
+  var survey = pitted_track([(50, 9)])
+  for at in 55..70 { survey[at].is_on_bridge = true }
+  expect find_restrictions(survey, [pit_limit(10)]) == [restriction(40, 61, 80)]
+}
+
+test "clearances that touch make one restriction, and those a sleeper apart don't" {
+  expect find_restrictions(pitted_track([(20, 9), (41, 9), (63, 9)]), [pit_limit(10)])
+    == [restriction(10, 52, 80), restriction(53, 74, 80)]
+}
+
+test "where clearances overlap the slower wins, and a faster row's still shows beyond it" {
+  rows: List<Limit> = [pit_limit(10), Limit { ..pit_limits[1], clearance: 3 }]
+  expect find_restrictions(pitted_track([(48, 9), (50, 13)]), each(rows, rows.reversed()))
+    == [restriction(38, 47, 80), restriction(47, 54, 40), restriction(54, 61, 80)]
 }

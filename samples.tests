@@ -18,6 +18,9 @@ pub const pit_limits: List<Limit> = [
   Limit { defect: :dip(1), size: 12_000, speed: 40 },
 ]
 
+// A table's row for a pit of 8 mm, at 80 km/h.
+pub fn pit_limit(clearance: Size) -> Limit { Limit { ..pit_limits[0], clearance } }
+
 pub const nightly: StandingOrder = StandingOrder {
   triggers: [Trigger { defect: :dip(1), size: 4_000 }],
   first_day: 0,

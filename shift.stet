@@ -9,7 +9,7 @@ pub type Positive = Size where it >= 1
 
 // A machine that comes at regular intervals, and repairs what it finds.
 pub data StandingOrder {
-  // A sleeper is due a repair if one of these applies to it, or if it needs a restriction.
+  // A sleeper is due a repair if one of these, or a row of the table, finds its defect there.
   triggers: List<Trigger>,
   // The day of the first shift.
   first_day: Size,
@@ -26,7 +26,7 @@ pub data StandingOrder {
   chord: Size,
 }
 
-// `speed` is the lowest that the table requires at the job's due sleepers, if it requires any.
+// `speed` is the lowest of the rows that find their defects at the job's due sleepers, if any do.
 data Job { stretch: Stretch, speed: Speed? }
 
 pub fn StandingOrder.has_shift_on(self, day: Size) -> Bool {
@@ -92,7 +92,7 @@ fn StandingOrder.find_jobs(self, sleepers: [Sleeper], limits: [Limit], due: [Boo
     .map(stretch => Job { stretch, speed: lowest_speed(stretch, sleepers, limits, due) })
 }
 
-// Whether a trigger applies to a sleeper, or it needs a restriction.
+// Whether a trigger or a row finds its defect at a sleeper. Being in a clearance doesn't count.
 fn StandingOrder.calls_for(self, sleepers: [Sleeper], limits: [Limit], at: Size) -> Bool {
   require at < sleepers.size
   claim result == is_called_for(self, sleepers, limits, at)

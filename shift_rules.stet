@@ -8,7 +8,7 @@ spec fn is_called_for(order: StandingOrder, sleepers: [Sleeper], limits: [Limit]
       or any trigger in order.triggers { has_defect(trigger.defect, trigger.size, sleepers, at) })
 }
 
-// A sleeper is due if a trigger applies to it or it needs a restriction, unless it's resting.
+// A sleeper is due if a trigger or a row of the table finds its defect there, unless it's resting.
 pub spec fn due_sleepers(
   order: StandingOrder,
   sleepers: [Sleeper],
@@ -57,7 +57,7 @@ spec fn is_job(stretch: Stretch, order: StandingOrder, sleepers: [Sleeper], due:
   is_piece(stretch, widened(due, order.margin), order.length) and has_work(stretch, sleepers, due)
 }
 
-// The lowest speed that the table requires at any due sleeper from `start` up to `end`.
+// The lowest speed of the rows that find their defects at due sleepers from `start` up to `end`.
 spec fn slowest_due(
   sleepers: [Sleeper],
   limits: [Limit],

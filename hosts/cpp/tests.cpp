@@ -195,6 +195,44 @@ static void an_order_out_of_range_throws() {
   }
 }
 
+static void each_kind_of_limit_takes_a_clearance() {
+  auto survey = level_track(100);
+  survey[20].height = -9'000;
+  survey[50].height = 9'000;
+  survey[70].gap = 5'000;
+  Plan plan;
+  plan.days = 1;
+  plan.limits = {dip_limit(1, 8'000, 80, 10), hump_limit(1, 8'000, 60, 5), gap_limit(4'000, 40, 3)};
+  auto found = find_restrictions(survey, plan.limits);
+  EXPECT(found.size() == 3);
+  EXPECT(found[0].stretch.start == 10 && found[0].stretch.end == 31 && found[0].speed == 80);
+  EXPECT(found[1].stretch.start == 45 && found[1].stretch.end == 56 && found[1].speed == 60);
+  EXPECT(found[2].stretch.start == 67 && found[2].stretch.end == 74 && found[2].speed == 40);
+  EXPECT(Track(survey).forecast(plan).counts.at(0) == 21 + 11 + 7);
+}
+
+static void a_negative_clearance_throws() {
+  auto survey = level_track(100);
+  survey[50].height = -9'000;
+  Plan plan;
+  plan.limits = {dip_limit(1, 8'000, 80, -1)};
+  EXPECT(thrown<Stopped>([&] { find_restrictions(survey, plan.limits); }).has_value());
+  EXPECT(thrown<Stopped>([&] { Track(survey).forecast(plan); }).has_value());
+}
+
+static void a_row_can_be_made_and_taken_apart_without_its_clearance() {
+  Limit braced = {{trackbed_Defect_gap, {}}, 4'000, 40};
+  Limit assigned;
+  auto &[defect, size, speed] = assigned;
+  defect = braced.defect;
+  size = 3'000;
+  speed = 60;
+  EXPECT(braced.clearance == 0 && assigned.clearance == 0);
+
+  const auto &[same_defect, same_size, same_speed] = assigned;
+  EXPECT(same_defect.kind == trackbed_Defect_gap && same_size == 3'000 && same_speed == 60);
+}
+
 int main() {
   trains_settle_stone_but_not_a_bridge();
   each_kind_of_limit_is_found();
@@ -208,4 +246,7 @@ int main() {
   every_field_of_an_order_reaches_the_library();
   each_kind_of_trigger_is_found();
   an_order_out_of_range_throws();
+  each_kind_of_limit_takes_a_clearance();
+  a_negative_clearance_throws();
+  a_row_can_be_made_and_taken_apart_without_its_clearance();
 }

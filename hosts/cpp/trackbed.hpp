@@ -6,6 +6,7 @@
 #include <optional>
 #include <stdexcept>
 #include <string>
+#include <tuple>
 #include <vector>
 
 // Without this, gcc warns of any class that holds one of the library's types. The library's two C
@@ -20,7 +21,6 @@ namespace trackbed {
 using Booking = trackbed_Booking;
 using Design = trackbed_Design;
 using Life = trackbed_Life;
-using Limit = trackbed_Limit;
 using Repair = trackbed_Repair;
 using Restriction = trackbed_Restriction;
 using Service = trackbed_Service;
@@ -29,6 +29,22 @@ using Stretch = trackbed_Stretch;
 using Train = trackbed_Train;
 using Trigger = trackbed_Trigger;
 using Visit = trackbed_Visit;
+
+// One row of the table. It isn't the library's own type, so that a row with no clearance gets 0
+// however it's made.
+struct Limit {
+  trackbed_Defect defect;
+  int64_t size;
+  int64_t speed;
+  int64_t clearance = 0;  // The speed also covers this many sleepers on each side of the defect.
+
+  operator trackbed_Limit() const { return {defect, size, speed, clearance}; }
+
+  // Callers write `auto [defect, size, speed] = limit`, so a row still comes apart into those
+  // three. The end of this file has the rest of what that takes.
+  template <size_t i> auto &get() { return std::get<i>(std::tie(defect, size, speed)); }
+  template <size_t i> auto &get() const { return std::get<i>(std::tie(defect, size, speed)); }
+};
 
 // A machine that comes at regular intervals, and repairs what it finds. It needs an interval and a
 // length of at least 1.
@@ -133,20 +149,20 @@ inline Sleeper on_bridge(int64_t height, int64_t stiffness) {
   return {height, stiffness, true, 0, 0};
 }
 
-inline Limit dip_limit(int64_t reach, int64_t size, int64_t speed) {
-  Limit limit{{trackbed_Defect_dip, {}}, size, speed};
+inline Limit dip_limit(int64_t reach, int64_t size, int64_t speed, int64_t clearance = 0) {
+  Limit limit{{trackbed_Defect_dip, {}}, size, speed, clearance};
   limit.defect.dip = reach;
   return limit;
 }
 
-inline Limit hump_limit(int64_t reach, int64_t size, int64_t speed) {
-  Limit limit{{trackbed_Defect_hump, {}}, size, speed};
+inline Limit hump_limit(int64_t reach, int64_t size, int64_t speed, int64_t clearance = 0) {
+  Limit limit{{trackbed_Defect_hump, {}}, size, speed, clearance};
   limit.defect.hump = reach;
   return limit;
 }
 
-inline Limit gap_limit(int64_t size, int64_t speed) {
-  return {{trackbed_Defect_gap, {}}, size, speed};
+inline Limit gap_limit(int64_t size, int64_t speed, int64_t clearance = 0) {
+  return {{trackbed_Defect_gap, {}}, size, speed, clearance};
 }
 
 inline Trigger dip_trigger(int64_t reach, int64_t size) {
@@ -161,9 +177,10 @@ inline Trigger gap_trigger(int64_t size) { return {gap_limit(size, 0).defect, si
 
 inline std::vector<Restriction> find_restrictions(const std::vector<Sleeper> &profile,
                                                   const std::vector<Limit> &limits) {
+  std::vector<trackbed_Limit> rows(limits.begin(), limits.end());
   trackbed_RestrictionList found;
   detail::check(trackbed_try_find_restrictions(nullptr, {profile.data(), profile.size()},
-                                               {limits.data(), limits.size()}, &found));
+                                               {rows.data(), rows.size()}, &found));
   auto owner = detail::dropping(found, trackbed_drop_RestrictionList);
   return detail::to_vector(found);
 }
@@ -200,9 +217,10 @@ class Track {
   }
 
   Forecast forecast(const Plan &plan) const {
+    std::vector<trackbed_Limit> rows(plan.limits.begin(), plan.limits.end());
     trackbed_Plan lent = {plan.days, detail::lend<trackbed_ServiceList>(plan.services),
                           detail::lend<trackbed_VisitList>(plan.visits),
-                          detail::lend<trackbed_LimitList>(plan.limits), plan.report_every,
+                          detail::lend<trackbed_LimitList>(rows), plan.report_every,
                           detail::lend_order(plan.order)};
     trackbed_ForecastOrProblem result;
     detail::check(trackbed_try_forecast(nullptr, handle(), &lent, &result));
@@ -244,3 +262,9 @@ class Track {
 };
 
 }  // namespace trackbed
+
+template <> struct std::tuple_size<trackbed::Limit> : std::integral_constant<size_t, 3> {};
+
+template <size_t i>
+struct std::tuple_element<i, trackbed::Limit>
+    : std::tuple_element<i, std::tuple<trackbed_Defect, int64_t, int64_t>> {};
