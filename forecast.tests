@@ -1,10 +1,13 @@
 import random
 import ./design { Design }
 import ./limits { Trigger }
-import ./plain { PlainTrack, any_design, any_limit, any_order, any_repair, any_survey, plain_shift }
+import ./plain {
+  PlainTrack, any_design, any_limit, any_order, any_repair, any_survey, plain_shift, plain_speeds,
+  unrestricted, without_clearances,
+}
 import ./samples {
-  dipped_track, express, freight, level_track, nightly, pit_limits, pitted_track, repair_of,
-  sleepers_at,
+  dipped_track, express, freight, level_track, nightly, pit_limit, pit_limits, pitted_track,
+  repair_of, sleepers_at,
 }
 
 // A dip of 12 mm, over soft ground that will bring it back.
@@ -523,4 +526,64 @@ test "track that gives way under an order says when" {
   })
 
   expect forecast(track, Plan { ..plan_of(5, []), order }) succeeds
+}
+
+// Three days with no trains, and a pit at sleeper 50 whose clearance is 40..61.
+fn around_pit(visits: [Visit] = [], order: StandingOrder? = none) -> Forecast {
+  plan = Plan { days: 3, services: [], visits, limits: [pit_limit(10)], order }
+  forecast(Track(Design {}, pitted_track([(50, 9)])), plan)
+}
+
+test "a clearance shows in the counts and the reports" {
+  found = around_pit()
+  expect found.counts == [21, 21, 21]
+  expect found.reports[0].restrictions
+    == [Restriction { stretch: Stretch { start: 40, end: 61 }, speed: 80 }]
+}
+
+test "an order books the defect with its own margin, and the clearance goes with the defect" {
+  found = around_pit(order: StandingOrder { ..nightly, triggers: [], first_day: 1, margin: 2 })
+  expect found.booked
+    == [Booking { visit: tamping(1, 48, 53), life: Life { days: 2, ending: :holding } }]
+  expect found.counts == [21, 0, 0]
+  expect found.reports[0].restrictions.is_empty()
+}
+
+test "a repair in the clearance of a defect outside it is ineffective, and one beyond it holds" {
+  visits = [tamping(0, 30, 40), tamping(0, 30, 41), tamping(0, 60, 70), tamping(0, 61, 70)]
+  expect around_pit(visits).lives.map(life => (life.days, life.ending))
+    == [(3, :holding), (0, :ineffective), (0, :ineffective), (3, :holding)]
+}
+
+test "a life ends on the day when a clearance reaches its stretch" {
+  // The wet spot comes back on day 203, far from the second repair.
+  visits = [tamping(0, 30, 70), tamping(0, 80, 100)]
+  (clearance, days, ending) = each((10, 1_000, Ending.holding), (40, 203, Ending.restricted))
+  limits = [Limit { defect: :dip(8), size: 7_000, speed: 60, clearance }]
+  expect forecast(soft_spot(), Plan { ..freight_plan(visits), limits }).lives
+    == [Life { days: 203, ending: :restricted }, Life { days, ending }]
+}
+
+test "each report gives each sleeper the speed that the plain version does" (seed: u64) {
+  var rng = random.new(seed)
+  track = Track(any_design(edit rng), any_survey(edit rng, rng.below(30)))
+  plan = any_ordered_plan(edit rng, track.sleepers.size)
+  for one in forecast(track, plan).reports {
+    var speeds = List.filled(one.profile.size, unrestricted)
+    for restriction in one.restrictions {
+      speeds[restriction.stretch.start..restriction.stretch.end].fill(restriction.speed)
+    }
+
+    expect speeds == plain_speeds(one.profile, plan.limits)
+  }
+}
+
+test "a clearance never changes a height, or which visits an order books" (seed: u64) {
+  var rng = random.new(seed)
+  track = Track(any_design(edit rng), any_survey(edit rng, 24))
+  plan = any_ordered_plan(edit rng, 24)
+  found = forecast(track, plan)
+  bare = forecast(track, Plan { ..plan, limits: without_clearances(plan.limits) })
+  expect found.booked_visits() == bare.booked_visits()
+  expect found.reports.map(one => one.profile) == bare.reports.map(one => one.profile)
 }

@@ -78,7 +78,12 @@ pub fn any_defect(edit rng: random.Rng) -> Defect {
 
 // There are few speeds, so that they often tie, and they include both ends of the range.
 pub fn any_limit(edit rng: random.Rng) -> Limit {
-  Limit { defect: any_defect(edit rng), size: rng.below(1_500), speed: 500 * rng.below(3) }
+  Limit {
+    defect: any_defect(edit rng),
+    size: rng.below(1_500),
+    speed: 500 * rng.below(3),
+    clearance: if rng.chance(0.5) { 0 } else { rng.below(15) },
+  }
 }
 
 pub fn any_order(edit rng: random.Rng) -> StandingOrder {
@@ -105,7 +110,7 @@ pub fn plain_shift(
   limits: [Limit],
   made: [(Size, Stretch)],
 ) -> List<Stretch> {
-  speeds = plain_speeds(sleepers, limits)
+  speeds = plain_speeds(sleepers, without_clearances(limits))
   due = List.filled_by(sleepers.size, at => at).filter(at => {
     is_triggered = order.triggers.any(row => measure(row.defect, sleepers, at) >= F64(row.size))
     is_resting = made.any(((when, stretch)) => stretch.has(at) and when >= day - order.rest)
@@ -141,11 +146,20 @@ pub fn plain_shift(
   booked
 }
 
-const unrestricted = Int.max_value()
+pub fn without_clearances(limits: [Limit]) -> List<Limit> {
+  limits.map(row => Limit { ..row, clearance: 0 })
+}
 
-fn plain_speeds(sleepers: [Sleeper], limits: [Limit]) -> List<Int> {
-  List.filled_by(sleepers.size, at => {
-    rows = limits.filter(row => measure(row.defect, sleepers, at) >= F64(row.size))
+pub const unrestricted = Int.max_value()
+
+// Each sleeper looks along the whole track for a defect that's within a row's clearance of it.
+pub fn plain_speeds(sleepers: [Sleeper], limits: [Limit]) -> List<Int> {
+  places = List.filled_by(sleepers.size, at => at)
+  places.map(at => {
+    rows = limits.filter(row => places.any(near => {
+      (near - at).abs() <= row.clearance and measure(row.defect, sleepers, near) >= F64(row.size)
+    }))
+
     rows.map(row => Int(row.speed)).min() else unrestricted
   })
 }

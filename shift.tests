@@ -1,7 +1,7 @@
 import random
 import ./limits { Defect }
 import ./plain { any_limit, any_order, any_survey, plain_shift }
-import ./samples { nightly, pit_limits, pitted_track }
+import ./samples { nightly, pit_limit, pit_limits, pitted_track }
 
 fn booked_by(
   order: StandingOrder,
@@ -65,6 +65,18 @@ test "a job that doesn't fit is passed over, and a later one may just fit" {
   survey = pitted_track([(10, 13), (40, 9), (48, 9), (80, 5)])
   expect booked_by(StandingOrder { ..nightly, length: 22 }, survey) == [(5, 16), (75, 86)]
   expect booked_by(StandingOrder { ..nightly, length: 21 }, survey) == [(5, 16)]
+}
+
+test "a clearance makes no sleeper due, even if its defect is resting" {
+  survey = pitted_track([(50, 9)])
+  expect booked_by(nightly, survey, [], [pit_limit(10)]) == [(45, 56)]
+  expect booked_by(nightly, survey, [50], [pit_limit(10)]) == []
+}
+
+test "a job in a slower defect's clearance keeps its own rank" {
+  limits = [pit_limit(0), Limit { ..pit_limits[1], clearance: 25 }]
+  survey = pitted_track([(10, 9), (50, 5), (70, 13)])
+  expect booked_by(nightly, survey, [], limits) == [(65, 76), (5, 16), (45, 56)]
 }
 
 test "an empty track has no jobs" { expect booked_by(nightly, []) == [] }
