@@ -21,3 +21,5 @@ tail -n 1 dist/planner.txt | grep -q "at full speed on 1460 days of 1460"
 compile main_line
 dist/main_line 10 2
 dist/main_line 10 1 500
+dist/main_line 10 1 0 500
+dist/main_line 10 1 500 500

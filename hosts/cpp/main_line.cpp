@@ -1,5 +1,6 @@
 // Forecasts a long, rough and busy line with yearly tamping, checks the rules on what comes back,
-// and says how long that took. Given a shift's length, it adds a shift every night.
+// and says how long that took. Given a shift's length other than 0, it adds a shift every night.
+// Given a clearance, it puts that on every row of the table.
 #include <algorithm>
 #include <chrono>
 #include <cmath>
@@ -63,18 +64,26 @@ static void check_movement(const Plan &plan, const Report &earlier, const Report
 
 constexpr int64_t unrestricted = INT64_MAX;
 
-static int64_t lowest_speed(const Plan &plan, const std::vector<Sleeper> &profile, int64_t at) {
+static bool is_found(const Limit &limit, const std::vector<Sleeper> &profile, int64_t at) {
   auto dip = [&](int64_t reach) {
     int64_t span = std::min({reach, at, int64_t(profile.size()) - 1 - at});
     return (profile[at - span].height + profile[at + span].height) / 2.0 - profile[at].height;
   };
 
+  auto [defect, size, speed] = limit;
+  double found = defect.kind == trackbed_Defect_dip    ? dip(defect.dip)
+                 : defect.kind == trackbed_Defect_hump ? -dip(defect.hump)
+                                                       : profile[at].gap;
+  return found >= size;
+}
+
+static int64_t lowest_speed(const Plan &plan, const std::vector<Sleeper> &profile, int64_t at) {
   int64_t lowest = unrestricted;
-  for (auto [defect, size, speed] : plan.limits) {
-    double found = defect.kind == trackbed_Defect_dip    ? dip(defect.dip)
-                   : defect.kind == trackbed_Defect_hump ? -dip(defect.hump)
-                                                         : profile[at].gap;
-    if (found >= size) lowest = std::min(lowest, speed);
+  for (const Limit &limit : plan.limits) {
+    int64_t last = std::min<int64_t>(at + limit.clearance, profile.size() - 1);
+    for (int64_t near = std::max<int64_t>(at - limit.clearance, 0); near <= last; near++) {
+      if (is_found(limit, profile, near)) lowest = std::min(lowest, limit.speed);
+    }
   }
   return lowest;
 }
@@ -112,17 +121,18 @@ static void date_bookings(Plan &plan, const Forecast &forecast) {
 }
 
 int main(int count, char **args) {
-  if (count != 3 && count != 4) {
-    std::cerr << "usage: main_line KILOMETERS YEARS [SHIFT_LENGTH]\n";
+  if (count < 3 || count > 5) {
+    std::cerr << "usage: main_line KILOMETERS YEARS [SHIFT_LENGTH [CLEARANCE]]\n";
     return 2;
   }
 
   auto survey = rough_survey(std::stoll(args[1]) * 10'000 / 6);
   Plan plan = busy_plan(survey.size(), std::stoll(args[2]));
-  if (count == 4) {
-    int64_t length = std::stoll(args[3]);
+  int64_t length = count > 3 ? std::stoll(args[3]) : 0;
+  if (length != 0) {
     plan.order = StandingOrder{{dip_trigger(8, 2'000)}, 0, 1, length, 16, 7, 30'000, 40};
   }
+  for (Limit &limit : plan.limits) limit.clearance = count > 4 ? std::stoll(args[4]) : 0;
 
   auto start = std::chrono::steady_clock::now();
   Forecast forecast = Track(survey).forecast(plan);
