@@ -61,6 +61,13 @@ spec fn covers(limit: Limit, sleepers: [Sleeper], at: Int) -> Bool {
   }
 }
 
+// The same, of just the defects before `end`.
+spec fn is_within(limit: Limit, sleepers: [Sleeper], at: Int, end: Int) -> Bool {
+  any near in 0..min(end, sleepers.size) {
+    is_breached(limit, sleepers, near) and near - limit.clearance <= at <= near + limit.clearance
+  }
+}
+
 // Whether `speed` is the lowest that the table requires at a sleeper, or none if it requires none.
 spec fn is_required(speed: Speed?, sleepers: [Sleeper], limits: [Limit], at: Int) -> Bool {
   require 0 <= at < sleepers.size
@@ -145,17 +152,32 @@ fn required_speeds(sleepers: [Sleeper], limits: [Limit]) -> List<Speed?> {
   claim are_required(result, sleepers, limits)
 
   var speeds: List<Speed?> = List.filled(sleepers.size, none)
-  for limit in limits { limit.impose(sleepers, edit speeds) }
+  for i, limit in limits {
+    invariant are_required(speeds, sleepers, limits[..i])
+
+    limit.impose(sleepers, edit speeds)
+  }
+
   speeds
 }
 
 // Brings each sleeper that the row covers down to its speed, unless it's already slower.
 fn Limit.impose(self, sleepers: [Sleeper], edit speeds: [Speed?]) {
   require speeds.size == sleepers.size
+  claim every k, before in old speeds {
+    speeds[k] == if covers(self, sleepers, k) { min(before else @speed, @speed) } else { before }
+  }
 
   // Each stretch starts no earlier than the last one ended, so a long clearance costs no more.
   var end = 0
   for at in 0..sleepers.size {
+    invariant 0 <= end <= min(at + @clearance, sleepers.size)
+    invariant every k in max(at - @clearance, 0)..end { is_within(self, sleepers, k, at) }
+    invariant every k, before in old speeds {
+      speeds[k]
+        == if is_within(self, sleepers, k, at) { min(before else @speed, @speed) } else { before }
+    }
+
     if not @defect.is_found(@size, sleepers, at) { continue }
     start = max(at - @clearance, end)
     end = min(at + @clearance + 1, sleepers.size)
@@ -239,6 +261,15 @@ export fn find_restrictions(sleepers: [Sleeper], limits: [Limit]) -> List<Restri
         every near in max(at - limit.clearance, 0)..min(at + limit.clearance + 1, sleepers.size) {
           any one in result { one.stretch.has(near) and one.speed <= limit.speed }
         }
+      }
+    }
+  }
+
+  // With no clearances, a restriction has just the speed that its sleepers' own defects call for.
+  claim if every limit in limits { limit.clearance == 0 } {
+    every one in result {
+      every at in one.stretch.start..one.stretch.end {
+        one.speed == allowed_speed(sleepers, limits, at)
       }
     }
   }
