@@ -1,4 +1,5 @@
-// Proves that a profile has only one right list of restrictions.
+// Proves that a profile has only one right list of restrictions, and that a defect's own speed
+// doesn't depend on a clearance.
 
 part of limits
 
@@ -51,5 +52,21 @@ proof fn need_is_shared(
   } by {
     need_is_whole(one, found, sleepers, limits)
     need_is_whole(twin, other, sleepers, limits)
+  }
+}
+
+// Whether two tables have the same rows, apart from their clearances.
+pub spec fn differ_in_clearances(limits: [Limit], others: [Limit]) -> Bool {
+  others.size == limits.size and every i, limit in limits {
+    others[i].defect == limit.defect
+      and others[i].size == limit.size
+      and others[i].speed == limit.speed
+  }
+}
+
+pub proof fn defects_ignore_clearances(sleepers: [Sleeper], limits: [Limit], others: [Limit]) {
+  require differ_in_clearances(limits, others)
+  claim every at in 0..sleepers.size {
+    allowed_speed(sleepers, limits, at) == allowed_speed(sleepers, others, at)
   }
 }

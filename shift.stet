@@ -1,8 +1,11 @@
 // Chooses where the machine works on one shift of a standing order.
 
-part shift_rules
+part shift_rules, shift_proofs
 
-import ./limits { Limit, Speed, Trigger, allowed_speed, full_speed, has_defect, defect_speed }
+import ./limits {
+  Limit, Speed, Trigger, allowed_speed, defects_ignore_clearances, differ_in_clearances, full_speed,
+  has_defect, defect_speed,
+}
 import ./survey { Depth, Sleeper, Stretch }
 
 pub type Positive = Size where it >= 1
