@@ -1,12 +1,12 @@
 // Follows a plan of traffic and repairs day by day, and finds how long each repair lasts.
 
-part forecast_rules, booking_rules, replay_proofs
+part forecast_rules, booking_rules, replay_proofs, clearance_proofs
 
 import ./limits {
-  Inspection, Limit, Restriction, are_needed, needs_are_unique, find_restrictions, is_unrestricted,
-  number_restricted,
+  Inspection, Limit, Restriction, are_needed, differ_only_in_clearances, needs_are_unique,
+  find_restrictions, is_unrestricted, number_restricted,
 }
-import ./shift { StandingOrder, due_sleepers, is_right_shift }
+import ./shift { StandingOrder, due_sleepers, is_right_shift, shifts_ignore_clearances }
 import ./survey { Sleeper, Stretch, has_only_sunk, have_only_sunk }
 import ./tamper { OffTrack, Repair }
 import ./track { Track }

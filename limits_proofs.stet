@@ -56,7 +56,7 @@ proof fn need_is_shared(
 }
 
 // Whether two tables have the same rows, apart from their clearances.
-pub spec fn differ_in_clearances(limits: [Limit], others: [Limit]) -> Bool {
+pub spec fn differ_only_in_clearances(limits: [Limit], others: [Limit]) -> Bool {
   others.size == limits.size and every i, limit in limits {
     others[i].defect == limit.defect
       and others[i].size == limit.size
@@ -65,7 +65,7 @@ pub spec fn differ_in_clearances(limits: [Limit], others: [Limit]) -> Bool {
 }
 
 pub proof fn defects_ignore_clearances(sleepers: [Sleeper], limits: [Limit], others: [Limit]) {
-  require differ_in_clearances(limits, others)
+  require differ_only_in_clearances(limits, others)
   claim every at in 0..sleepers.size {
     allowed_speed(sleepers, limits, at) == allowed_speed(sleepers, others, at)
   }

@@ -3,8 +3,8 @@
 part shift_rules, shift_proofs
 
 import ./limits {
-  Limit, Speed, Trigger, allowed_speed, defects_ignore_clearances, differ_in_clearances, full_speed,
-  has_defect, defect_speed,
+  Limit, Speed, Trigger, allowed_speed, defects_ignore_clearances, differ_only_in_clearances,
+  full_speed, has_defect, defect_speed,
 }
 import ./survey { Depth, Sleeper, Stretch }
 

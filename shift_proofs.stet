@@ -14,7 +14,8 @@ pub proof fn shifts_ignore_clearances(
 ) {
   spec due = due_sleepers(order, sleepers, limits, resting)
 
-  require differ_in_clearances(limits, others), is_right_shift(booked, order, sleepers, limits, due)
+  require differ_only_in_clearances(limits, others),
+    is_right_shift(booked, order, sleepers, limits, due)
   require is_right_shift(
     rebooked,
     order,
@@ -46,7 +47,7 @@ proof fn ranks_ignore_clearances(
   start: Int,
   end: Int,
 ) {
-  require differ_in_clearances(limits, others)
+  require differ_only_in_clearances(limits, others)
   decreases max(end - start, 0)
   claim slowest_due(sleepers, limits, due, start, end)
     == slowest_due(sleepers, others, due, start, end)
