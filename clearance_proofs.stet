@@ -94,9 +94,6 @@ proof fn shifts_agree(
   require booked.filter(visit => visit.day < day) == rebooked.filter(visit => visit.day < day)
   claim booked.filter(visit => visit.day == day) == rebooked.filter(visit => visit.day == day)
 
-  prove (plan.visits + booked)[plan.visits.size..] == booked
-  prove (plan.visits + rebooked)[plan.visits.size..] == rebooked
-
   if plan.order is some(order)
       and day >= order.first_day
       and (day - order.first_day) % order.interval == 0

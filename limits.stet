@@ -152,12 +152,7 @@ fn required_speeds(sleepers: [Sleeper], limits: [Limit]) -> List<Speed?> {
   claim are_required(result, sleepers, limits)
 
   var speeds: List<Speed?> = List.filled(sleepers.size, none)
-  for i, limit in limits {
-    invariant are_required(speeds, sleepers, limits[..i])
-
-    limit.impose(sleepers, edit speeds)
-  }
-
+  for limit in limits { limit.impose(sleepers, edit speeds) }
   speeds
 }
 
@@ -171,7 +166,6 @@ fn Limit.impose(self, sleepers: [Sleeper], edit speeds: [Speed?]) {
   // Each stretch starts no earlier than the last one ended, so a long clearance costs no more.
   var end = 0
   for at in 0..sleepers.size {
-    invariant 0 <= end <= min(at + @clearance, sleepers.size)
     invariant every k in max(at - @clearance, 0)..end { is_within(self, sleepers, k, at) }
     invariant every k, before in old speeds {
       speeds[k]

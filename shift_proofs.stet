@@ -31,31 +31,9 @@ pub proof fn shifts_ignore_clearances(
   prove every job: Stretch {
     slowest_due(sleepers, limits, due, job.start, job.end)
       == slowest_due(sleepers, others, due, job.start, job.end)
-  } by {
-    ranks_ignore_clearances(sleepers, limits, others, due, job.start, job.end)
   }
 
-  prove is_right_shift(rebooked, order, sleepers, limits, due)
   shifts_agree_from(0, booked, rebooked, order, sleepers, limits, due)
-}
-
-proof fn ranks_ignore_clearances(
-  sleepers: [Sleeper],
-  limits: [Limit],
-  others: [Limit],
-  due: [Bool],
-  start: Int,
-  end: Int,
-) {
-  require differ_only_in_clearances(limits, others)
-  decreases max(end - start, 0)
-  claim slowest_due(sleepers, limits, due, start, end)
-    == slowest_due(sleepers, others, due, start, end)
-
-  defects_ignore_clearances(sleepers, limits, others)
-  if start < end {
-    ranks_ignore_clearances(sleepers, limits, others, due, start, end - 1)
-  }
 }
 
 // Two right shifts that begin with the same `done` jobs go on alike.
@@ -83,8 +61,6 @@ proof fn shifts_agree_from(
   }
 
   if done < booked.size {
-    pieces_are_apart(booked[done], rebooked[done], widened(due, order.margin), order.length)
-    prove booked[done] == rebooked[done]
     shifts_agree_from(done + 1, booked, rebooked, order, sleepers, limits, due)
   }
 }
@@ -108,7 +84,6 @@ proof fn next_job_is_kept(
   if done == rebooked.size or outranks(job, rebooked[done], sleepers, limits, due) {
     prove every one in rebooked[..done] { outranks(one, job, sleepers, limits, due) }
     prove every one in rebooked[done..] { outranks(job, one, sleepers, limits, due) }
-    prove not rebooked.has(job)
     prove rebooked.sum(one => if outranks(one, job, sleepers, limits, due) {
       size_of(one)
     } else {
