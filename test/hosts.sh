@@ -16,6 +16,7 @@ dist/tests
 compile planner
 dist/planner > dist/planner.txt
 grep -q "on day 30 lasts" dist/planner.txt
+grep -q "60 km/h over sleepers 95 to 145" dist/planner.txt
 tail -n 1 dist/planner.txt | grep -q "at full speed on 1460 days of 1460"
 
 compile main_line

@@ -1,5 +1,6 @@
 // A small planner. It forecasts four years of a 300 m line that has a wet spot and a bridge, first
-// with no repairs, then with some that are dated by hand, and then with a standing order.
+// with no repairs, then with room for the speed boards, then with repairs that are dated by hand,
+// and then with a standing order.
 #include <algorithm>
 #include <iostream>
 
@@ -82,6 +83,14 @@ int main() {
 
   std::cout << "With no repairs:\n";
   show(track, plan);
+
+  // The last number is the row's clearance, in sleepers on each side of what it finds.
+  Plan signed_plan = plan;
+  signed_plan.limits = {dip_limit(8, 8 * mm, 120, 50), dip_limit(8, 16 * mm, 60, 25),
+                        gap_limit(4 * mm, 120, 50)};
+
+  std::cout << "\nWith no repairs, and room for the speed boards:\n";
+  show(track, signed_plan);
 
   // The day, and then the stretch, the lift limit and the machine's chord.
   plan.visits = {{0, {{90, 150}, 1 * mm, 40}},
