@@ -587,3 +587,49 @@ test "a clearance never changes a height, or which visits an order books" (seed:
   expect found.booked_visits() == bare.booked_visits()
   expect found.reports.map(one => one.profile) == bare.reports.map(one => one.profile)
 }
+
+// Five hundred sleepers, which hang by 5 mm from number 100 up to `end`.
+fn long_void(end: Size = 300) -> List<Sleeper> {
+  var survey = level_track(500)
+  for at in 100..end { survey[at].gap = 5_000 }
+  survey
+}
+
+fn beside_soft_ground(take survey: List<Sleeper>) -> List<Sleeper> {
+  for at in 90..100 { survey[at].stiffness = 25_000 }
+  survey
+}
+
+fn year_on_void(survey: [Sleeper], order: StandingOrder? = none) -> Forecast {
+  limits: List<Limit> = [Limit { defect: :gap, size: 4_000, speed: 40 }]
+  forecast(Track(Design {}, survey), Plan { ..freight_plan(), days: 365, limits, order })
+}
+
+fn Stretch.covers(self, start: Size, end: Size) -> Bool { @start <= start and end <= @end }
+
+// Whether every day has a restriction, and the last report has one over all of these sleepers.
+fn Forecast.stays_restricted(self, start: Size, end: Size) -> Bool {
+  not @counts.has(0) and @reports[0].restrictions.any(one => one.stretch.covers(start, end))
+}
+
+test "soft ground doesn't close the far end of a surveyed void" {
+  found = year_on_void(beside_soft_ground(long_void()))
+  expect found.stays_restricted(130, 290)
+  expect found.reports[0].profile[290].gap >= 4_500
+}
+
+test "an order that starts half a year later still finds that void" {
+  order = StandingOrder { ..nightly, triggers: [], first_day: 180, interval: 30, length: 500 }
+  visits = year_on_void(beside_soft_ground(long_void()), order).booked_visits()
+  expect visits.any(one => one.day == 180 and one.repair.stretch.covers(130, 290))
+}
+
+test "one sleeper on the stone doesn't close the void around it" {
+  var survey = long_void()
+  survey[110].gap = 0
+  expect year_on_void(survey).stays_restricted(140, 290)
+}
+
+test "soft ground doesn't close a void of fifty sleepers" {
+  expect year_on_void(beside_soft_ground(long_void(150))).stays_restricted(130, 145)
+}

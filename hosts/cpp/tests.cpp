@@ -1,4 +1,5 @@
 // Tests the built library, as a C++ caller sees it.
+#include <algorithm>
 #include <cmath>
 #include <cstdio>
 #include <cstdlib>
@@ -27,6 +28,7 @@ template <class Error, class Call> static std::optional<Error> thrown(Call call)
 }
 
 static const Train express = {40, 17'000, 1'800, 200};
+static const Train freight = {120, 22'500, 2'000, 90};
 
 static std::vector<Sleeper> level_track(size_t size) {
   return std::vector(size, on_stone(0, 60'000));
@@ -233,6 +235,21 @@ static void a_row_can_be_made_and_taken_apart_without_its_clearance() {
   EXPECT(same_defect.kind == trackbed_Defect_gap && same_size == 3'000 && same_speed == 60);
 }
 
+// forecast.tests has this at the default step. With none, it's too slow unless it's optimized.
+static void a_void_beside_soft_ground_stays_restricted_with_no_step() {
+  auto survey = level_track(500);
+  for (int at = 90; at < 100; at++) survey[at].stiffness = 25'000;
+  for (int at = 100; at < 300; at++) survey[at].gap = 5'000;
+  Design exact = ordinary_design();
+  exact.step = 0;
+  Plan plan = {365, {{freight, 140}}, {}, {gap_limit(4'000, 40)}};
+  Forecast found = Track(survey, exact).forecast(plan);
+  EXPECT(std::count(found.counts.begin(), found.counts.end(), 0) == 0);
+  Stretch restricted = found.reports.back().restrictions.at(0).stretch;
+  EXPECT(restricted.start <= 130 && restricted.end >= 290);
+  EXPECT(found.reports.back().profile[290].gap >= 4'500);
+}
+
 int main() {
   trains_settle_stone_but_not_a_bridge();
   each_kind_of_limit_is_found();
@@ -249,4 +266,5 @@ int main() {
   each_kind_of_limit_takes_a_clearance();
   a_negative_clearance_throws();
   a_row_can_be_made_and_taken_apart_without_its_clearance();
+  a_void_beside_soft_ground_stays_restricted_with_no_step();
 }
