@@ -234,6 +234,36 @@ test "on any survey, the rail sinks no further than some stone has" (seed: u64) 
   }
 }
 
+test "until it's repaired, a sleeper sinks no further than stone within 8 of it has" (seed: u64) {
+  var rng = random.new(seed)
+  var survey = any_survey(edit rng, rng.below(80))
+  for _ in 0..3 {
+    (void, gap) = (any_repair(edit rng, survey.size).stretch, rng.below(8_000))
+    for at in void.start..void.end { survey[at].gap = gap + rng.below(100) }
+  }
+
+  var track = Track(Design { ..any_design(edit rng), step: 50 * rng.below(2) }, survey)
+  var settled = List.filled(survey.size, 0), repaired = List<Stretch>()
+  for _ in 0..8 {
+    if rng.chance(0.3) {
+      // It's short, so that most of the track is left to be judged.
+      var repair = any_repair(edit rng, survey.size)
+      repair.stretch.end = min(repair.stretch.end, repair.stretch.start + 10)
+      track.repair(repair)
+      repaired.push(repair.stretch)
+    }
+
+    before = track.profile()
+    track.run(Train { ..freight, axles: rng.below(300) }, 5)
+    for at, now in track.sleepers { settled[at] += before[at].stone_level() - now.stone_level() }
+    for at, now in track.sleepers {
+      if repaired.any(stretch => stretch.has(at)) { continue }
+      nearby = settled[max(at - 8, 0)..min(at + 9, survey.size)]
+      expect nearby.any(drop => survey[at].height - now.height <= drop)
+    }
+  }
+}
+
 test "a rail that's surveyed as hanging everywhere still follows the stone down" {
   survey = level_track(20).map(sleeper => Sleeper { ..sleeper, gap: 300 })
   var track = Track(Design { step: 0 }, survey)
