@@ -12,7 +12,7 @@
 6. A repair is never reported to last past a day when any of its stretch needs a restriction, either before that day's trains or after them. A sleeper in a clearance needs one.
 7. Neither trains nor repairs change the ground's stiffness. Only a repair loosens the stone, and only trains firm it.
 8. Trains wear the track as it is, to within `design.step`, and never as it was before it settled or was repaired.
-9. The rail only sinks after the stone. From a survey, trains never lower it further than they've lowered some of the stone.
+9. The rail only sinks after the stone. From a survey, trains never lower a sleeper further than they've lowered the stone under some sleeper within 8 of it, itself included. A repair somewhere else doesn't change that.
 10. A train that the track gives way under wears nothing, either then or later.
 11. A repair is called reworked just when later days' machines have redone at least half of its stone while it was still good.
 12. A void that the survey found is forgotten only where a repair packs it.
@@ -32,7 +32,8 @@
 - Wheels take the track to go on as it is at each end.
 - A wheel's load is shared among its own sleeper and the 8 on each side. Over a longer run of hanging sleepers, the rail goes down until some of those touch.
 - The rail keeps the shape of the survey as its own, so a surveyed kink tends to come back after a repair. A new track that's made from a profile takes that as a fresh survey, and won't wear exactly as the old one would have.
-- A survey shows the rail at rest, however many sleepers hang in a row. Its weight doesn't close a surveyed gap, which only narrows as far as the neighbors sink. A gap on a bridge never changes.
+- A survey shows the rail at rest, however many sleepers hang in a row. Its weight doesn't close a surveyed gap, which only narrows as far as the neighbors sink, and as rule 9 allows. A gap on a bridge never changes.
+- Rule 9 counts all that trains have done to the stone, even where a repair has since put it back. A sleeper that has itself been repaired goes on from where the machine left it, and sinks no further than its own stone.
 - In a forecast, each day has its dated visits first, then the standing order's shift if there is one, and then each service's trains in the order given. A service of one train a week runs on days 6, 13 and so on.
 - A repair's life is judged after the day's machines, dated and booked taken together, and after the day's trains, but not between one train and the next. It's judged only on its own stretch, but a clearance that reaches into that counts.
 - A life ends as reworked on the day when visits on later days have, between them, repacked at least half of the sleepers of its stretch that aren't on a bridge. A sleeper counts once, however often it's repacked. Visits on the repair's own day or earlier don't count, and a stretch with no sleeper off a bridge is never reworked.

@@ -23,7 +23,7 @@ pub fn PlainTrack.run(edit self, train: Train) {
     @owed[at] += settlement(@design.stone, @sleepers[at], squeeze, train.axles)
   }
 
-  sink_stone(edit @sleepers, edit @owed)
+  sink_stone(edit @sleepers, edit @owed, edit @rail.settled)
   sag_rail(@design, @rail, edit @sleepers)
 }
 

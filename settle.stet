@@ -1,5 +1,6 @@
 // Settles the stone, and lets the rail follow it as far as its own weight takes it.
 
+import ./beam
 import ./design { Design, Stone }
 import ./survey { Depth, GaveWay, Height, Sleeper, Stretch, have_only_sunk, max_depth, max_height }
 
@@ -21,11 +22,11 @@ pub fn settlement(stone: Stone, sleeper: Sleeper, squeeze: F64, axles: Size) -> 
 }
 
 // Lowers the stone under each sleeper by the whole micrometers that it's owed, and leaves the
-// fractions in `owed` for next time.
-pub fn sink_stone(edit sleepers: [Sleeper], edit owed: [F64]) {
-  require owed.size == sleepers.size
+// fractions in `owed` for next time. Each drop is added to `settled`.
+pub fn sink_stone(edit sleepers: [Sleeper], edit owed: [F64], edit settled: [Size]) {
+  require owed.size == sleepers.size, settled.size == sleepers.size
   claim have_only_sunk(old sleepers, sleepers)
-  claim if fails { sleepers == old sleepers }
+  claim if fails { sleepers == old sleepers and settled == old settled }
 
   // Track only gives way where it has stone, and that would be out of range.
   claim if fails GaveWay { sleeper: at } {
@@ -55,19 +56,26 @@ pub fn sink_stone(edit sleepers: [Sleeper], edit owed: [F64]) {
     sleeper.gap += drop
     sleeper.looseness = max(sleeper.looseness - drop, 0)
     owed[at] -= F64(drop)
+    settled[at] += drop
   }
 }
 
-// What the survey says of how the rail rests.
+// What decides how the rail rests, and can't be seen in a profile.
 pub data Rail {
   // The rail is taken to have the shape that the survey found, so a kink in it never heals.
   unbent: List<Height>,
   // The gaps that the survey found, and that no repair has packed since.
   voids: List<Depth>,
-} where voids.size == unbent.size
+  // How far trains have lowered each sleeper's stone since the survey, whatever repairs put back.
+  settled: List<Size>,
+} where voids.size == unbent.size and settled.size == unbent.size
 
 pub fn Rail.new(survey: [Sleeper]) -> Rail {
-  Rail { unbent: survey.map(sleeper => sleeper.height), voids: survey.map(sleeper => sleeper.gap) }
+  Rail {
+    unbent: survey.map(sleeper => sleeper.height),
+    voids: survey.map(sleeper => sleeper.gap),
+    settled: List.filled(survey.size, 0),
+  }
 }
 
 pub fn Rail.forget_voids(edit self, packed: Stretch) { @voids[packed.start..packed.end].fill(0) }
@@ -92,10 +100,7 @@ pub fn sag_rail(design: Design, rail: Rail, edit sleepers: [Sleeper]) {
       gap = sleepers[at].gap
       if gap == 0 or sleepers[at].is_on_bridge { continue }
 
-      // The rail already bore its weight when it was surveyed, so that alone doesn't close a void.
-      // A sleeper only goes down after its own stone, or after a neighbor.
-      lag = max(sags[max(at - 1, 0)], sags[min(at + 1, sags.size - 1)]) - sags[at]
-      room = min(max(gap - rail.voids[at], lag), gap)
+      room = rail.room_to_sag(sags, at, gap)
       drop = min(free_drop(sags, at, weight) else room, room)
       if drop <= 0 { continue }
 
@@ -109,6 +114,21 @@ pub fn sag_rail(design: Design, rail: Rail, edit sleepers: [Sleeper]) {
     swap(edit unsettled, edit disturbed)
     disturbed.clear()
   }
+}
+
+// Returns the most that a hanging sleeper may go down. The rail already bore its weight when it was
+// surveyed, so that alone doesn't close a void: a sleeper follows its own stone, or a neighbor.
+fn Rail.room_to_sag(self, sags: [Int], at: Size, gap: Depth) -> Int {
+  require at < sags.size, sags.size == @unbent.size
+
+  if @voids[at] == 0 { return gap }
+
+  // That neighbor may be following another, so without the bound of the stone nearby, one low
+  // sleeper would take a whole void down with it.
+  neighbor = max(sags[max(at - 1, 0)], sags[min(at + 1, sags.size - 1)])
+  nearby = @settled[max(at - beam.reach, 0)..min(at + beam.reach + 1, sags.size)]
+  stone = nearby.max() else panic("it has the sleeper's own")
+  min(max(gap - @voids[at], min(neighbor, stone) - sags[at]), gap)
 }
 
 // Returns how much further a sleeper must sag for the rail to hold it, or none if the rail is too

@@ -3,9 +3,9 @@ import ./plain { any_design, any_survey }
 import ./samples { dipped_track, level_track }
 
 fn settled(survey: [Sleeper], take owed: List<F64>, design: Design = Design {}) -> List<Sleeper> {
-  var sleepers = copy survey
-  sink_stone(edit sleepers, edit owed)
-  sag_rail(design, Rail(survey), edit sleepers)
+  var sleepers = copy survey, rail = Rail(survey)
+  sink_stone(edit sleepers, edit owed, edit rail.settled)
+  sag_rail(design, rail, edit sleepers)
   sleepers
 }
 
@@ -48,11 +48,11 @@ test "stone with any constants settles no less than firm stone, and at most its 
 }
 
 test "settling uses up looseness, and keeps what's less than a micrometer for later" {
-  var sleepers = level_track(2), owed: List<F64> = [30.25, 0.5]
+  var sleepers = level_track(2), owed: List<F64> = [30.25, 0.5], so_far: List<Size> = [7, 7]
   for edit sleeper in sleepers { sleeper.looseness = 20 }
-  sink_stone(edit sleepers, edit owed)
+  sink_stone(edit sleepers, edit owed, edit so_far)
   expect sleepers.map(sleeper => (sleeper.gap, sleeper.looseness)) == [(30, 0), (0, 20)]
-  expect owed == [0.25, 0.5]
+  expect owed == [0.25, 0.5] and so_far == [37, 7]
 }
 
 test "any rail follows even settlement, and keeps its shape" {
@@ -121,6 +121,15 @@ test "no sleeper is left hanging unless the rail holds its weight" (seed: u64) {
   }
 }
 
+test "a surveyed void follows settled stone for 8 sleepers, and no further" {
+  // The rail is so limp that it holds nothing up.
+  limp = Design { spacing: 1_000, rigidity: 100, weight: 100_000 }
+  survey = level_track(41).map(sleeper => Sleeper { ..sleeper, gap: 5_000 })
+  owed = List.filled_by(41, at => if at == 20 { 3_000.0 } else { 0.0 })
+  expect settled(survey, owed, limp).map(sleeper => Int(sleeper.height))
+    == List.filled_by(41, at => if 12 <= at <= 28 { -3_000 } else { 0 })
+}
+
 test "the rail lies in a long hollow, and hangs only at its edges" {
   sleepers = over_hollow(30, 3_000.0)
   expect sleepers[30..71].all(sleeper => sleeper.height == -3_000 and sleeper.gap == 0)
@@ -129,18 +138,18 @@ test "the rail lies in a long hollow, and hangs only at its edges" {
 
 test "stone that would leave the range gives way, and nothing moves" {
   (height, drop) = each((0, 1_000_001.0), (0, F64.infinity()), (5 - max_height, 6.0))
-  var sleepers = level_track(2), owed: List<F64> = [3.0, drop]
+  var sleepers = level_track(2), owed: List<F64> = [3.0, drop], so_far: List<Size> = [0, 0]
   sleepers[1].height = height
-  expect sink_stone(edit sleepers, edit owed) fails GaveWay { sleeper: 1 }
-  expect sleepers[0].gap == 0
+  expect sink_stone(edit sleepers, edit owed, edit so_far) fails GaveWay { sleeper: 1 }
+  expect sleepers[0].gap == 0 and so_far == [0, 0]
 }
 
 test "a gap that's already there counts toward the deepest that there can be" {
-  var sleepers = level_track(1), owed: List<F64> = [10.0]
+  var sleepers = level_track(1), owed: List<F64> = [10.0], so_far: List<Size> = [0]
   sleepers[0].gap = max_depth - 10
-  sink_stone(edit sleepers, edit owed)
+  sink_stone(edit sleepers, edit owed, edit so_far)
   owed[0] = 1.0
-  expect sink_stone(edit sleepers, edit owed) fails GaveWay { sleeper: 0 }
+  expect sink_stone(edit sleepers, edit owed, edit so_far) fails GaveWay { sleeper: 0 }
 }
 
 test "a bridge stays where it is, even if the survey found a gap on it" {

@@ -78,7 +78,7 @@ fn Track.settle(edit self) {
 
   var owed = copy @owed
   @wear.add_up(edit owed)
-  sink_stone(edit @sleepers, edit owed)
+  sink_stone(edit @sleepers, edit owed, edit @rail.settled)
   @owed = owed
   @wear.start_count()
   sag_rail(@design, @rail, edit @sleepers)
