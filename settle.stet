@@ -27,6 +27,10 @@ pub fn sink_stone(edit sleepers: [Sleeper], edit owed: [F64], edit settled: [Siz
   require owed.size == sleepers.size, settled.size == sleepers.size
   claim have_only_sunk(old sleepers, sleepers)
   claim if fails { sleepers == old sleepers and settled == old settled }
+  claim every at in 0..sleepers.size {
+    sleepers[at].height == (old sleepers)[at].height
+      and settled[at] - (old settled)[at] == sleepers[at].gap - (old sleepers)[at].gap
+  }
 
   // Track only gives way where it has stone, and that would be out of range.
   claim if fails GaveWay { sleeper: at } {
@@ -78,13 +82,33 @@ pub fn Rail.new(survey: [Sleeper]) -> Rail {
   }
 }
 
+// Whether a sleeper is no further below its surveyed height than trains have lowered the stone
+// under some sleeper within 8 of it, and its own stone has been moved by nothing else.
+pub spec fn Rail.follows_stone(self, sleepers: [Sleeper], at: Int) -> Bool {
+  0 <= at < sleepers.size
+    and sleepers.size == @unbent.size
+    and sleepers[at].stone_level() == @unbent[at] - @voids[at] - @settled[at]
+    and any near in max(at - 8, 0)..min(at + 9, sleepers.size) {
+      @unbent[at] - sleepers[at].height <= @settled[near]
+    }
+}
+
 pub fn Rail.forget_voids(edit self, packed: Stretch) { @voids[packed.start..packed.end].fill(0) }
+
+// Whether the stone is where it was, and each sleeper that followed it still does.
+spec fn has_only_sagged(rail: Rail, before: [Sleeper], after: [Sleeper]) -> Bool {
+  after.size == before.size and every at in 0..before.size {
+    after[at].stone_level() == before[at].stone_level()
+      and if rail.follows_stone(before, at) { rail.follows_stone(after, at) }
+  }
+}
 
 // Lowers each hanging sleeper until it lies on the stone, or the rail is bent enough to hold it up.
 // So the rail spans a short hollow, and follows a long one.
 pub fn sag_rail(design: Design, rail: Rail, edit sleepers: [Sleeper]) {
   require rail.unbent.size == sleepers.size
   claim have_only_sunk(old sleepers, sleepers)
+  claim has_only_sagged(rail, old sleepers, sleepers)
 
   weight = (F64(design.weight) / design.bending()).ceil().to_int() else panic("both have ranges")
   var sags = List.filled_by(sleepers.size, at => rail.unbent[at] - sleepers[at].height)
@@ -94,6 +118,8 @@ pub fn sag_rail(design: Design, rail: Rail, edit sleepers: [Sleeper]) {
   var unsettled = List.filled_by(sleepers.size, at => at), disturbed = List<Int>()
   while not unsettled.is_empty() {
     invariant have_only_sunk(old sleepers, sleepers)
+    invariant has_only_sagged(rail, old sleepers, sleepers)
+    invariant every at in 0..sleepers.size { sags[at] == rail.unbent[at] - sleepers[at].height }
 
     var listed_to = 0
     for at in unsettled {

@@ -17,13 +17,35 @@ pub type Track {
   // The most that any sleeper can have settled since the profile last did.
   gathered: F64 = 0.0,
 }
+  claim @rail.unbent.size == @sleepers.size
+
   // Trains wear the track as it is now, and not as it was before it settled or was repaired.
   claim @wear.is_fresh(@sleepers, @design.step)
   claim @wear.remembers_truly(@design)
 
+// Whether the track still measures from the same survey, has added just what the stone has sunk to
+// its record of that, and has let no sleeper outrun the stone near it.
+spec fn keeps_to_stone(before: Track, after: Track) -> Bool {
+  after.rail.unbent == before.rail.unbent
+    and after.sleepers.size == before.sleepers.size
+    and before.sleepers.size == before.rail.unbent.size
+    and every at in 0..before.sleepers.size {
+      after.rail.settled[at] - before.rail.settled[at]
+          == before.sleepers[at].stone_level() - after.sleepers[at].stone_level()
+        and if before.rail.follows_stone(before.sleepers, at) {
+          after.rail.follows_stone(after.sleepers, at)
+        }
+    }
+}
+
 export fn Track.new(design: Design, survey: [Sleeper]) -> Track {
   claim result.sleepers == survey
   claim result.rail.voids == survey.map(sleeper => sleeper.gap)
+  claim every at, sleeper in survey {
+    result.rail.unbent[at] == sleeper.height
+      and result.rail.settled[at] == 0
+      and result.rail.follows_stone(survey, at)
+  }
 
   Track {
     design,
@@ -49,11 +71,15 @@ export fn Track.run(edit self, train: Train, times: Size) fails GaveWay {
   // Nor do they make the track forget a void that the survey found.
   claim @rail.voids == old @rail.voids
 
+  // Nor do they lower an unrepaired sleeper further than they've lowered the stone within 8 of it.
+  claim keeps_to_stone(old self, self)
+
   for _ in 0..times { @run_one(train) }
 }
 
 fn Track.run_one(edit self, train: Train) {
   claim have_only_sunk(old @sleepers, @sleepers)
+  claim keeps_to_stone(old self, self)
 
   // A train that's refused wears nothing, either now or later.
   claim if fails {
@@ -75,6 +101,7 @@ fn Track.run_one(edit self, train: Train) {
 // Puts the settlement that has gathered into the profile, or else changes nothing.
 fn Track.settle(edit self) {
   claim have_only_sunk(old @sleepers, @sleepers)
+  claim keeps_to_stone(old self, self)
 
   var owed = copy @owed
   @wear.add_up(edit owed)
@@ -107,6 +134,14 @@ export fn Track.repair(edit self, repair: Repair) fails OffTrack {
   claim if succeeds {
     @rail.voids.size == (old @rail.voids).size and every at, void in old @rail.voids {
       @rail.voids[at] == if repair.stretch.has(at) { 0 } else { void }
+    }
+  }
+
+  // A repair somewhere else doesn't let a sleeper sink further than the stone near it.
+  claim @rail.unbent == old @rail.unbent and @rail.settled == old @rail.settled
+  claim every at in 0..@sleepers.size {
+    if not repair.stretch.has(at) and (old @rail).follows_stone(old @sleepers, at) {
+      @rail.follows_stone(@sleepers, at)
     }
   }
 
