@@ -3,28 +3,15 @@
 // Given a clearance, it puts that on every row of the table.
 #include <algorithm>
 #include <chrono>
-#include <cmath>
 #include <iostream>
-#include <random>
 
+#include "rough_survey.hpp"
 #include "trackbed.hpp"
 
 using namespace trackbed;
 
 static void check(bool holds, const char *problem) {
   if (!holds) throw std::logic_error(problem);
-}
-
-static std::vector<Sleeper> rough_survey(int64_t size) {
-  std::mt19937 random(1);
-  std::vector<Sleeper> survey;
-  for (int64_t at = 0; at < size; at++) {
-    int64_t waves = std::llround(1'500 * std::sin(at / 4.1) + 2'000 * std::sin(at / 9.7));
-    int64_t height = 3'000 * at + waves + random() % 300;
-    int64_t stiffness = (at % 1'700 < 12 ? 30'000 : 55'000) + random() % 10'000;
-    survey.push_back(at % 5'000 < 4'950 ? on_stone(height, stiffness) : on_bridge(height, 200'000));
-  }
-  return survey;
 }
 
 static Plan busy_plan(int64_t size, int64_t years) {
