@@ -20,6 +20,7 @@
 14. A shift never covers more sleepers than its length, books only where something is due, and never passes over a job that would fit in what's left.
 15. A clearance never changes a height, or which visits an order books.
 16. With every clearance at 0, a sleeper is restricted only by the defects found at it.
+17. Trains that differ only in their number of axles take at most about three times as long to forecast as trains that are alike.
 
 ## Other rules
 - The lift limit is for one visit, and each visit gives its own, so three passes on one day may lift three times as far. It limits how far the rail rises, so the stone under a hanging sleeper rises by its gap as well.

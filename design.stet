@@ -1,6 +1,6 @@
 // How the track is built, and how its stone behaves. Each range goes well past any real railway's.
 
-import ./survey { Depth }
+import ./survey { Depth, Looseness }
 
 pub type Spacing = Int where 200 <= it <= 1_000
 pub type Rigidity = Int where 100 <= it <= 40_000
@@ -22,6 +22,9 @@ pub data Stone {
   // The share of the stone's rise in a repair that's added to that.
   memory: Percent = 30,
 }
+
+// How many times firm stone's rate that much looseness adds.
+pub fn Stone.extra(self, looseness: Looseness) -> F64 { @loose_boost * F64(looseness) / 1_000.0 }
 
 // The defaults are for 60 kg rail on concrete sleepers.
 pub data Design {

@@ -5,7 +5,7 @@ import random
 import ./design { Design, Stone }
 import ./limits { Defect, Limit, Trigger }
 import ./samples { all_squeezes }
-import ./settle { Rail, sag_rail, settlement, sink_stone }
+import ./settle { Rail, firm_rate, sag_rail, settlement, sink_stone }
 import ./shift { StandingOrder }
 import ./survey { Sleeper, Stretch }
 import ./tamper { Repair, tamp }
@@ -17,10 +17,15 @@ pub fn PlainTrack.new(design: Design, survey: [Sleeper]) -> PlainTrack {
   PlainTrack { design, sleepers: survey, rail: Rail(survey), owed: List.filled(survey.size, 0.0) }
 }
 
+// What one train does to one sleeper, if each axle presses the ground down by `squeeze`.
+pub fn plain_settlement(stone: Stone, sleeper: Sleeper, squeeze: F64, axles: Size) -> F64 {
+  settlement(stone, sleeper.looseness, firm_rate(stone, sleeper, squeeze), axles)
+}
+
 // Bends the whole rail afresh for the train.
 pub fn PlainTrack.run(edit self, train: Train) {
   for at, squeeze in all_squeezes(@design, train, @sleepers) {
-    @owed[at] += settlement(@design.stone, @sleepers[at], squeeze, train.axles)
+    @owed[at] += plain_settlement(@design.stone, @sleepers[at], squeeze, train.axles)
   }
 
   sink_stone(edit @sleepers, edit @owed, edit @rail.settled)

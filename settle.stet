@@ -2,15 +2,22 @@
 
 import ./beam
 import ./design { Design, Stone }
-import ./survey { Depth, GaveWay, Height, Sleeper, Stretch, have_only_sunk, max_depth, max_height }
+import ./survey {
+  Depth, GaveWay, Height, Looseness, Sleeper, Stretch, have_only_sunk, max_depth, max_height,
+}
 
-// How many micrometers some axles settle a sleeper's stone, if each presses the ground down by
-// `squeeze` micrometers. This is Guérin's power law, with a term for loose stone.
-pub fn settlement(stone: Stone, sleeper: Sleeper, squeeze: F64, axles: Size) -> F64 {
+// How many micrometers one axle would settle a sleeper's stone if that were firm, when it presses
+// the ground down by `squeeze` micrometers. This is Guérin's power law.
+pub fn firm_rate(stone: Stone, sleeper: Sleeper, squeeze: F64) -> F64 {
   if sleeper.is_on_bridge { return 0.0 }
 
-  if_firm = 1e-6 * F64(axles) * stone.rate * (squeeze / 1_000.0).pow(stone.exponent)
-  extra = stone.loose_boost * F64(sleeper.looseness) / 1_000.0
+  1e-6 * stone.rate * (squeeze / 1_000.0).pow(stone.exponent)
+}
+
+// How many micrometers a train settles stone that may be loose, if each axle has that `firm_rate`.
+pub fn settlement(stone: Stone, looseness: Looseness, rate: F64, axles: Size) -> F64 {
+  if_firm = F64(axles) * rate
+  extra = stone.extra(looseness)
   decay = stone.loose_boost * if_firm / 1_000.0
   if extra == 0.0 or decay == 0.0 { return if_firm }
 

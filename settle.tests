@@ -1,5 +1,5 @@
 import random
-import ./plain { any_design, any_survey }
+import ./plain { any_design, any_survey, plain_settlement }
 import ./samples { dipped_track, level_track }
 
 fn settled(survey: [Sleeper], take owed: List<F64>, design: Design = Design {}) -> List<Sleeper> {
@@ -25,14 +25,14 @@ test "settlement goes as a power of the squeeze, and is faster in loose stone" {
     (Sleeper { ..firm, is_on_bridge: true }, 1_000.0, 0.0),
   )
 
-  expect (settlement(Stone {}, sleeper, squeeze, 1) - expected).abs() < 1e-12
+  expect (plain_settlement(Stone {}, sleeper, squeeze, 1) - expected).abs() < 1e-12
 }
 
 test "a fitted stone's own constants are used" {
   // 500 × 2³ × (1 + 4 × 0.5) is 12,000 micrometers for a million axles, as the first arrives.
   stone = Stone { rate: 500.0, exponent: 3.0, loose_boost: 4.0 }
   sleeper = Sleeper { ..level_track(1)[0], looseness: 500 }
-  expect (settlement(stone, sleeper, 2_000.0, 1) - 0.011_999_904_001).abs() < 1e-12
+  expect (plain_settlement(stone, sleeper, 2_000.0, 1) - 0.011_999_904_001).abs() < 1e-12
 }
 
 test "stone with any constants settles no less than firm stone, and at most its looseness more" (
@@ -41,9 +41,9 @@ test "stone with any constants settles no less than firm stone, and at most its 
   squeeze: u16,
   axles: Size,
 ) {
-  firm = settlement(stone, Sleeper { ..sleeper, looseness: 0 }, F64(squeeze), axles)
+  firm = plain_settlement(stone, Sleeper { ..sleeper, looseness: 0 }, F64(squeeze), axles)
   rounding = 1e-12 * (1.0 + firm + F64(sleeper.looseness))
-  quick = settlement(stone, sleeper, F64(squeeze), axles) - firm
+  quick = plain_settlement(stone, sleeper, F64(squeeze), axles) - firm
   expect -rounding <= quick <= F64(sleeper.looseness) + rounding
 }
 

@@ -104,7 +104,7 @@ fn Track.settle(edit self) {
   claim keeps_to_stone(old self, self)
 
   var owed = copy @owed
-  @wear.add_up(edit owed)
+  @wear.add_up(@design.stone, edit owed)
   sink_stone(edit @sleepers, edit owed, edit @rail.settled)
   @owed = owed
   @wear.start_count()
@@ -146,7 +146,7 @@ export fn Track.repair(edit self, repair: Repair) fails OffTrack {
   }
 
   repair.check_fits(@sleepers.size)
-  @wear.collect(edit @owed)  // The trains so far ran on the track as it was.
+  @wear.collect(@design.stone, edit @owed)  // The trains so far ran on the track as it was.
   tamp(@design.stone, repair, edit @sleepers)
   @rail.forget_voids(repair.stretch)
   @wear.notice_within(repair.stretch, @sleepers, @design.step)

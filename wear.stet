@@ -1,11 +1,13 @@
 // Counts the trains that pass, and works out how much settlement they've caused.
 //
 // Bending the rail is slow, and one train hardly changes the track. So the track is cut into
-// sections, and each remembers what a train does to it until it has moved by more than a step.
+// sections, and each remembers what an axle does to it until it has moved by more than a step.
+// Trains that differ only in length share that.
 
-import ./design { Design }
-import ./settle { settlement }
-import ./survey { Depth, GaveWay, Sleeper, Stretch }
+import ./design { Design, Stone }
+import ./lengths { Lengths }
+import ./settle { firm_rate, settlement }
+import ./survey { Depth, GaveWay, Looseness, Sleeper, Stretch }
 import ./wheels { Train, influence, peak_squeezes }
 
 const section_size = 128
@@ -14,7 +16,7 @@ const section_size = 128
 const max_kinds = 256
 
 // This bounds the memory if every train has a weight of its own. It's more than one count needs, or
-// each count would push out just the trains that come next.
+// each count would push out just the axles that come next.
 const max_remembered = 2 * max_kinds
 
 pub type Wear { sections: List<Section>, passed: Map<Train, Tally> }
@@ -27,12 +29,22 @@ type Section {
   // The section and all that can influence it, as they lately were. `seen[0]` is sleeper `first`.
   first: Size,
   seen: List<Sleeper>,
-  // What each train does if the track is as in `seen`.
+  // What each kind of axle does if the track is as in `seen`. The keys are trains of one axle.
   rates: Map<Train, Rates>,
 }
 
-// How far a train settles each sleeper of a section, and the most that it settles any.
-data Rates { each: List<F64>, deepest: F64 }
+// What one axle does to a section.
+data Rates {
+  // How far it settles each sleeper on firm stone, with 0 for the others, and the most of those.
+  firm: List<F64>,
+  deepest: F64,
+  // The others, fastest first. A train doesn't settle these in proportion to its length.
+  loose: List<Loose>,
+}
+
+// `at` counts from the section's start. A train's first axle settles it by `at_first`, and no later
+// one by more.
+data Loose { at: Size, looseness: Looseness, firm_rate: F64, at_first: F64 }
 
 // Whether none of a sleeper's lengths differs by more than `step`. Its other fields never change.
 spec fn is_alike(seen: Sleeper, now: Sleeper, step: Depth) -> Bool {
@@ -50,11 +62,11 @@ pub spec fn Wear.is_fresh(self, sleepers: [Sleeper], step: Depth) -> Bool {
   }
 }
 
-// Whether all that the sections remember of a train is what it does to the track that they've seen.
+// Whether all that the sections remember of an axle is what it does to the track that they've seen.
 pub spec fn Wear.remembers_truly(self, design: Design) -> Bool {
   every section in @sections {
-    every train, rates in section.rates {
-      if find_rates(design, train, section.stretch, section.first, section.seen) returns found {
+    every axle, rates in section.rates {
+      if find_rates(design, axle, section.stretch, section.first, section.seen) returns found {
         identical(rates, found)
       }
     }
@@ -89,27 +101,43 @@ pub fn Wear.count(edit self, design: Design, train: Train) -> F64 {
     return tally.deepest
   }
 
+  axle = train.one_axle()
   var deepest = 0.0
   for edit section in @sections {
-    if not section.rates.has(train) {
+    if not section.rates.has(axle) {
       if section.rates.size >= max_remembered {
-        section.rates.swap_remove(section.spare_train(@passed))
+        section.rates.swap_remove(section.spare_axle(@passed))
       }
 
-      section.rates[train] = find_rates(design, train, section.stretch, section.first, section.seen)
+      section.rates[axle] = find_rates(design, axle, section.stretch, section.first, section.seen)
     }
 
-    deepest = max(deepest, section.rates[train].deepest)
+    deepest = max(deepest, section.rates[axle].deepest_under(design.stone, train.axles))
   }
 
   @passed[train] = Tally { times: 1, deepest }
   deepest
 }
 
-// Chooses a train to forget. A timetable comes round again, so one of the last to be added is
+// Returns the most that a train of these axles settles any sleeper of the section.
+fn Rates.deepest_under(self, stone: Stone, axles: Size) -> F64 {
+  var deepest = F64(axles) * @deepest
+  for i, one in @loose {
+    if F64(axles) * one.at_first <= deepest { break }
+
+    // On even track they all tie, and one will do.
+    if i > 0 and one == (Loose { ..@loose[i - 1], at: one.at }) { continue }
+    deepest = max(deepest, settlement(stone, one.looseness, one.firm_rate, axles))
+  }
+
+  deepest
+}
+
+// Chooses an axle to forget. A timetable comes round again, so one of the last to be added is
 // needed least soon.
-fn Section.spare_train(self, passed: Map<Train, Tally>) -> Train {
-  @rates.keys().last_where(train => not passed.has(train)) else panic("a full count is collected")
+fn Section.spare_axle(self, passed: Map<Train, Tally>) -> Train {
+  counted = Set.of(passed.keys().map(train => train.one_axle()))
+  @rates.keys().last_where(axle => not counted.has(axle)) else panic("a full count is collected")
 }
 
 // Undoes the last count of a train.
@@ -120,16 +148,24 @@ pub fn Wear.take_back(edit self, train: Train) {
 pub fn Wear.is_full(self) -> Bool { @passed.size >= max_kinds }
 
 // Adds the settlement from the trains that were counted to `owed`, and starts a new count.
-pub fn Wear.collect(edit self, edit owed: [F64]) {
-  @add_up(edit owed)
+pub fn Wear.collect(edit self, stone: Stone, edit owed: [F64]) {
+  @add_up(stone, edit owed)
   @start_count()
 }
 
-pub fn Wear.add_up(self, edit owed: [F64]) {
+pub fn Wear.add_up(self, stone: Stone, edit owed: [F64]) {
+  var by_axle = Map<Train, Lengths>()
+  for train, tally in @passed {
+    by_axle.get_or_insert_by(train.one_axle(), () => Lengths()).add(train.axles, tally.times)
+  }
+
   for section in @sections {
-    for train, tally in @passed {
-      for i, rate in section.rates[train].each {
-        owed[section.stretch.start + i] += F64(tally.times) * rate
+    edit own = owed[section.stretch.start..section.stretch.end]
+    for axle, lengths in by_axle {
+      rates = section.rates[axle]
+      for at, rate in rates.firm { own[at] += lengths.axles() * rate }
+      for one in rates.loose {
+        own[one.at] += lengths.total_settlement(stone, one.looseness, one.firm_rate)
       }
     }
   }
@@ -182,19 +218,28 @@ fn has_moved(seen: [Sleeper], now: [Sleeper], step: Depth) -> Bool {
 
 fn find_rates(
   design: Design,
-  train: Train,
+  axle: Train,
   stretch: Stretch,
   first: Size,
   seen: [Sleeper],
 ) -> Rates {
   own = Stretch { start: stretch.start - first, end: stretch.end - first }
-  squeezes = peak_squeezes(design, train, seen, own) catch e {
+  squeezes = peak_squeezes(design, axle, seen, own) catch e {
     fail GaveWay { sleeper: first + e.sleeper }
   }
 
-  each = List.filled_by(squeezes.size, i => {
-    settlement(design.stone, seen[own.start + i], squeezes[i], train.axles)
-  })
+  var firm = List.filled(squeezes.size, 0.0), loose = List<Loose>()
+  for at, sleeper in seen[own.start..own.end] {
+    rate = firm_rate(design.stone, sleeper, squeezes[at])
+    if sleeper.looseness == 0 {
+      firm[at] = rate
+    } else {
+      at_first = (1.0 + design.stone.extra(sleeper.looseness)) * rate
+      loose.push(Loose { at, looseness: sleeper.looseness, firm_rate: rate, at_first })
+    }
+  }
 
-  Rates { each, deepest: each.max() else panic("no section is empty") }
+  loose.sort_by(one => -one.at_first)
+  deepest = firm.max() else panic("no section is empty")
+  Rates { firm, deepest, loose }
 }

@@ -1,11 +1,12 @@
 import random
-import ./samples { all_squeezes, express, level_track }
+import ./plain { any_survey, plain_settlement }
+import ./samples { all_squeezes, express, freight, level_track }
 
 // Returns what one express does to each sleeper.
 fn owed_for_a_train(edit wear: Wear, size: Size) -> List<F64> {
   var owed = List.filled(size, 0.0)
   _ = wear.count(Design {}, express)
-  wear.collect(edit owed)
+  wear.collect(Stone {}, edit owed)
   owed
 }
 
@@ -52,7 +53,7 @@ test "a section feels the ground 17 sleepers past its edge" {
   expect (squeeze - alike).abs() > 1.0
 
   var wear = Wear(survey)
-  expected = settlement(Design {}.stone, survey[edge], squeeze, express.axles)
+  expected = plain_settlement(Design {}.stone, survey[edge], squeeze, express.axles)
   expect (owed_for_a_train(edit wear, 160)[edge] / expected - 1.0).abs() < 1e-9
 }
 
@@ -64,11 +65,42 @@ test "a count returns the most that the train settles any sleeper, in whichever 
   for _ in 0..2 { expect wear.count(Design {}, express) == deepest }
 }
 
+test "trains of any lengths count and add up just as they do one by one" (seed: u64) {
+  var rng = random.new(seed)
+  var survey = any_survey(edit rng, 1 + rng.below(140))
+  if rng.chance(0.3) {
+    survey = survey.map(one => Sleeper { ..one, looseness: rng.below(3) })
+  }
+
+  if rng.chance(0.2) {
+    survey = survey.map(_ => Sleeper { ..survey[0], looseness: 1_000 })
+  }
+
+  var wear = Wear(survey), expected = List.filled(survey.size, 0.0)
+  for kind in [express, freight, Train { ..freight, speed: 60 }] {
+    squeezes = all_squeezes(Design {}, kind, survey)
+    for _ in 0..rng.below(8) {
+      axles = rng.below(1 << rng.below(20))
+      drops = List.filled_by(survey.size, at => {
+        plain_settlement(Stone {}, survey[at], squeezes[at], axles)
+      })
+
+      deepest = drops.max() else panic("there's a sleeper")
+      expect (wear.count(Design {}, Train { ..kind, axles }) - deepest).abs() <= 1e-6 * deepest
+      for at, drop in drops { expected[at] += drop }
+    }
+  }
+
+  var owed = List.filled(survey.size, 0.0)
+  wear.collect(Stone {}, edit owed)
+  for at, total in expected { expect (owed[at] - total).abs() <= 1e-6 * (1.0 + total) }
+}
+
 test "what's remembered stays bounded when every train has a weight of its own" {
   var wear = Wear(level_track(1)), owed: List<F64> = [0.0]
   for i in 0..3 * max_kinds {
     _ = wear.count(Design {}, Train { ..express, axle_load: 17_000 + i })
-    if wear.is_full() { wear.collect(edit owed) }
+    if wear.is_full() { wear.collect(Stone {}, edit owed) }
     expect wear.passed.size < max_kinds and wear.sections[0].rates.size <= 2 * max_kinds
   }
 }
@@ -77,24 +109,28 @@ test "a timetable with one train too many doesn't lose all that's remembered" {
   var wear = Wear(level_track(1)), owed: List<F64> = [0.0]
   for i in 0..257 {
     _ = wear.count(Design {}, Train { ..express, axle_load: 17_000 + i })
-    wear.collect(edit owed)
+    wear.collect(Stone {}, edit owed)
   }
 
   expect wear.sections[0].rates.size == 257
 }
 
-test "as many trains as fit are remembered, and the latest are among them" (seed: u64) {
+test "as many kinds of axle as fit are remembered, and the latest are among them" (seed: u64) {
   var rng = random.new(seed)
   var wear = Wear(level_track(1)), owed: List<F64> = [0.0], met = Set<Train>()
   kinds = 1 + rng.below(2_000)
   for _ in 0..8 {
-    latest = List.filled_by(rng.below(257), _ => Train { ..express, axles: rng.below(kinds) })
+    latest = List.filled_by(rng.below(257), _ => {
+      Train { ..express, axles: rng.below(100), axle_load: 17_000 + rng.below(kinds) }
+    })
+
     for train in latest { _ = wear.count(Design {}, train) }
-    wear.collect(edit owed)
-    met.extend(latest)
+    wear.collect(Stone {}, edit owed)
+    axles = latest.map(train => Train { ..train, axles: 1 })
+    met.extend(axles)
 
     remembered = wear.sections[0].rates
-    expect remembered.size == min(met.size, 512) and latest.all(train => remembered.has(train))
+    expect remembered.size == min(met.size, 512) and axles.all(axle => remembered.has(axle))
   }
 }
 

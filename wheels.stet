@@ -20,6 +20,9 @@ pub data Train {
   speed: Speed,
 } where unsprung_mass <= axle_load
 
+// A train's axles all press the ground alike, so this stands for trains of any length.
+pub fn Train.one_axle(self) -> Train { Train { ..self, axles: 1 } }
+
 // No rail would survive a blow of a thousand tonnes.
 const breaking_force = 1e7
 

@@ -24,6 +24,3 @@ dist/main_line 10 2
 dist/main_line 10 1 500
 dist/main_line 10 1 0 500
 dist/main_line 10 1 500 500
-
-compile timetables
-dist/timetables
