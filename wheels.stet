@@ -10,6 +10,7 @@ import ./survey { GaveWay, Sleeper, Stretch }
 pub type AxleMass = Int where 20 <= it <= 100_000
 
 // A train whose axles are all alike. Give a locomotive and its wagons as two trains.
+// Each different load, unsprung mass or speed adds to a forecast's time, but a length doesn't.
 pub data Train {
   axles: Size,
   // All that one axle puts on the rails when it stands still, in kilograms.
