@@ -24,7 +24,6 @@
 
 ## Other rules
 - The lift limit is for one visit, and each visit gives its own, so three passes on one day may lift three times as far. It limits how far the rail rises, so the stone under a hanging sleeper rises by its gap as well.
-- Trains don't obey a forecast's restrictions. They run at the speeds that the planner gave.
 - The stone follows the law in README.md. That law and its default constants stand, though they haven't been fitted to a real line.
 - A row of the table names a dip, a hump or a gap under the sleeper, how large it has to be, and a speed. Each is measured on the unloaded rail.
 - A row may give a clearance, which is 0 unless given and can't be negative. Wherever the row finds its defect, its speed also covers that many sleepers on each side. That stops at the ends of the track, and carries on over a bridge.
@@ -32,7 +31,6 @@
 - A defect of exactly a row's size counts, so a row of size 0 also restricts perfect track.
 - Wheels take the track to go on as it is at each end.
 - A wheel's load is shared among its own sleeper and the 8 on each side. Over a longer run of hanging sleepers, the rail goes down until some of those touch.
-- The rail keeps the shape of the survey as its own, so a surveyed kink tends to come back after a repair. A new track that's made from a profile takes that as a fresh survey, and won't wear exactly as the old one would have.
 - A survey shows the rail at rest, however many sleepers hang in a row. Its weight doesn't close a surveyed gap, which only narrows as far as the neighbors sink, and as rule 9 allows. A gap on a bridge never changes.
 - Rule 9 counts all that trains have done to the stone, even where a repair has since put it back. A sleeper that has itself been repaired goes on from where the machine left it, and sinks no further than its own stone.
 - In a forecast, each day has its dated visits first, then the standing order's shift if there is one, and then each service's trains in the order given. A service of one train a week runs on days 6, 13 and so on.

@@ -633,3 +633,48 @@ test "one sleeper on the stone doesn't close the void around it" {
 test "soft ground doesn't close a void of fifty sleepers" {
   expect year_on_void(beside_soft_ground(long_void(150))).stays_restricted(130, 145)
 }
+
+test "a track that's made from a profile forgets that its dip was settled stone" {
+  var survey = level_track(100)
+  for at in 46..55 { survey[at].stiffness = 25_000 }
+  var track = Track(Design {}, survey)
+  expect forecast(track, freight_plan()).counts.count(count => count == 0) == 568
+
+  // A longer plan from the first survey keeps the history, and so does running the trains.
+  expect forecast(track, freight_plan([tamping(569, 30, 70)])).lives[0].days == 390
+  track.run(freight, 569 * 20)
+  plan = freight_plan([tamping(0, 30, 70)])
+  expect forecast(track, plan).lives[0].days == 390
+  expect forecast(Track(Design {}, track.profile()), plan).lives[0].days == 153
+}
+
+test "a designed vertical curve is a dip, until its levels are subtracted" {
+  // A radius of 5,000 m reaches a gradient of 1% in 50 m.
+  designed = List.filled_by(1_000, at => {
+    millimeters = 600 * (at - 500).abs()
+    if millimeters <= 50_000 { millimeters.pow(2) / 10_000 } else { 10 * millimeters - 250_000 }
+  })
+
+  survey = designed.map(height => Sleeper { height, stiffness: 60_000 })
+  limits: List<Limit> = [Limit { defect: :dip(16), size: 7_000, speed: 60 }]
+  expect find_restrictions(survey, limits).map(one => one.stretch)
+    == [Stretch { start: 422, end: 579 }]
+
+  triggers: List<Trigger> = [Trigger { defect: :dip(8), size: 2_000 }]
+  order = StandingOrder { ..nightly, triggers, interval: 7, length: 500, margin: 16 }
+  plan = Plan { days: 365, services: [], visits: [], limits: [], order }
+  expect forecast(Track(Design {}, survey), plan).reports[0].profile[500].height == 467_800
+
+  errors =
+    List.filled_by(1_000, at => Sleeper { ..survey[at], height: survey[at].height - designed[at] })
+  found = forecast(Track(Design {}, errors), Plan { ..plan, limits })
+  expect found.booked.is_empty() and found.reports[0].restrictions.is_empty()
+}
+
+test "trains keep their own speeds through a restriction" {
+  (speed, gap) = each((200, 7_311), (60, 175))
+  services: List<Service> = [Service { train: Train { ..express, speed }, per_week: 700 }]
+  plan = Plan { ..freight_plan(), days: 1_095, services }
+  found = forecast(Track(Design {}, pitted_track([(50, 9)])), plan)
+  expect not found.counts.has(0) and found.reports[0].profile[50].gap == gap
+}

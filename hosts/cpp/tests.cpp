@@ -250,6 +250,39 @@ static void a_void_beside_soft_ground_stays_restricted_with_no_step() {
   EXPECT(found.reports.back().profile[290].gap >= 4'500);
 }
 
+// The loop is README.md's, under "Carrying on from a forecast".
+static void replaying_a_forecast_keeps_the_history_of_the_track() {
+  auto survey = level_track(100);
+  for (int at = 46; at < 55; at++) survey[at] = on_stone(-8'000, 25'000);
+  Track track(survey);
+  Plan plan = {350, {{freight, 137}, {express, 10}}, {{20, {{30, 70}, 30'000, 40}}},
+               {dip_limit(8, 7'000, 60)}};
+  plan.order = StandingOrder{{dip_trigger(8, 6'000)}, 0, 35, 100, 16, 0, 30'000, 40};
+  Forecast forecast = track.forecast(plan);
+  Plan longer = plan;
+  longer.days = 700;
+  auto expected = track.forecast(longer).reports.back().profile;
+
+  for (int64_t day = 0; day < plan.days; day++) {
+    for (auto visit : plan.visits) {
+      if (visit.day == day) track.repair(visit.repair);
+    }
+    for (auto [visit, life] : forecast.booked) {
+      if (visit.day == day) track.repair(visit.repair);
+    }
+    for (auto [train, per_week] : plan.services) {
+      track.run(train, (day + 1) * per_week / 7 - day * per_week / 7);
+    }
+  }
+
+  plan.visits.clear();
+  auto found = track.forecast(plan).reports.back().profile;
+  EXPECT(!forecast.booked.empty());
+  for (int at = 0; at < 100; at++) {
+    EXPECT(found[at].height == expected[at].height && found[at].gap == expected[at].gap);
+  }
+}
+
 int main() {
   trains_settle_stone_but_not_a_bridge();
   each_kind_of_limit_is_found();
@@ -267,4 +300,5 @@ int main() {
   a_negative_clearance_throws();
   a_row_can_be_made_and_taken_apart_without_its_clearance();
   a_void_beside_soft_ground_stays_restricted_with_no_step();
+  replaying_a_forecast_keeps_the_history_of_the_track();
 }
