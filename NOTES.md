@@ -1,7 +1,7 @@
 # Notes
 
 ## Open questions about the spec
-- **Should a clearance end a repair's life?** It does, even if the defect itself lies outside the repair's stretch. The ticket for clearances doesn't mention lives, but rule 6 says that a repair never lasts past a day when any of its stretch needs a restriction, and the reports now show one there. So a sound repair next to a fault can be called ineffective. To judge lives by the defects alone, rule 6 would have to change.
+None.
 
 ## Rules that must always hold
 1. A repair only raises track, and never by more than its lift limit.
