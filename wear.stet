@@ -40,6 +40,8 @@ data Rates {
   deepest: F64,
   // The others, fastest first. A train doesn't settle these in proportion to its length.
   loose: List<Loose>,
+  // The places in `loose` of those that a train may settle most.
+  rivals: List<Size>,
 }
 
 // `at` counts from the section's start. A train's first axle settles it by `at_first`, and no later
@@ -122,11 +124,9 @@ pub fn Wear.count(edit self, design: Design, train: Train) -> F64 {
 // Returns the most that a train of these axles settles any sleeper of the section.
 fn Rates.deepest_under(self, stone: Stone, axles: Size) -> F64 {
   var deepest = F64(axles) * @deepest
-  for i, one in @loose {
+  for i in @rivals {
+    one = @loose[i]
     if F64(axles) * one.at_first <= deepest { break }
-
-    // On even track they all tie, and one will do.
-    if i > 0 and one == (Loose { ..@loose[i - 1], at: one.at }) { continue }
     deepest = max(deepest, settlement(stone, one.looseness, one.firm_rate, axles))
   }
 
@@ -240,6 +240,13 @@ fn find_rates(
   }
 
   loose.sort_by(one => -one.at_first)
+
+  // Even track has many near ties, but stone that's just as loose can't overtake the one before.
+  var rivals = List<Size>()
+  for i, one in loose {
+    if i == 0 or one.looseness != loose[i - 1].looseness { rivals.push(i) }
+  }
+
   deepest = firm.max() else panic("no section is empty")
-  Rates { firm, deepest, loose }
+  Rates { firm, deepest, loose, rivals }
 }

@@ -49,12 +49,13 @@ static void a_year_of_a_hundred_lengths_on_ten_kilometers() {
   }
 }
 
-// Runs about 100 trains a day on 300 m of track, and repacks it all every `interval` days unless
+// Runs about 100 trains a day on 500 sleepers, and repacks them all every `interval` days unless
 // that's 0. A finer step gets fewer days, since it's slower.
-static void compare_lengths(Train train, int64_t lengths, int64_t step, int64_t interval) {
+static void compare_lengths(const std::vector<Sleeper> &survey, Train train, int64_t lengths,
+                            int64_t step, int64_t interval) {
   Design design = ordinary_design();
   design.step = step;
-  const Track track(rough_survey(500), design);
+  const Track track(survey, design);
   Plan plan = {7 + step, {}, {}, {dip_limit(8, 8'000, 120)}};
   for (int64_t day = 0; interval != 0 && day < plan.days; day += interval) {
     plan.visits.push_back({day, {{0, 500}, 30'000, 40}});
@@ -71,11 +72,15 @@ static void compare_lengths(Train train, int64_t lengths, int64_t step, int64_t 
 }
 
 int main() {
+  auto rough = rough_survey(500);
+  std::vector level(500, on_stone(0, 60'000));
+
   // Light and heavy trains, in a few lengths or hundreds, on firm and loose stone.
   for (Train train : {Train{0, 13'000, 1'500, 140}, Train{0, 22'500, 2'000, 90}}) {
     for (int64_t lengths : {25, 99, 699}) {
       for (int64_t step : {0, 50, 500}) {
-        for (int64_t interval : {0, 30, 3}) compare_lengths(train, lengths, step, interval);
+        for (int64_t interval : {0, 30, 3}) compare_lengths(rough, train, lengths, step, interval);
+        compare_lengths(level, train, lengths, step, 30);
       }
     }
   }
