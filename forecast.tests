@@ -132,6 +132,13 @@ test "any seven days have a week's trains, evenly spread" (per_week: Size, first
   expect counts.sum() == per_week and counts.all(count => 0 <= count - per_week / 7 <= 1)
 }
 
+test "three trains a week run on days 2, 4 and 6" {
+  services: List<Service> = [Service { train: Train { ..freight, axles: 12_000 }, per_week: 3 }]
+  plan = Plan { days: 7, services, visits: [], limits: [], report_every: 1 }
+  found = forecast(Track(Design { step: 0 }, level_track(20)), plan)
+  expect found.reports.map(one => one.profile[10].height) == [0, 0, -23, -23, -46, -46, -69]
+}
+
 // Few days and sleepers, so that visits often share them.
 fn any_plan(edit rng: random.Rng, track_size: Size) -> Plan {
   var plan = Plan { days: rng.below(10), services: [], visits: [], limits: [], report_every: 1 }
@@ -434,6 +441,24 @@ test "a sleeper that has had no visit isn't resting, however long the rest" {
     == [visit(0, repair_of(45, 56, 0))]
 }
 
+test "a repair that was made before the forecast gives no rest" {
+  var track = Track(Design {}, pitted_track([(50, 20)]))
+  track.repair(repair_of(40, 60, 5_000))
+  order = StandingOrder { ..nightly, triggers: [], rest: 100 }
+  plan = Plan { days: 1, services: [], visits: [], limits: [pit_limit(0)], order }
+  found = forecast(track, plan)
+  expect found.booked_visits() == [tamping(0, 45, 56)]
+  expect found.counts == [0] and found.reports[0].profile[50].height == 0
+}
+
+test "sleepers on a bridge count toward a shift's length" {
+  var survey = pitted_track([(30, 13), (80, 9)])
+  for at in 32..60 { survey[at].is_on_bridge = true }
+  (length, second_day) = each((21, 1), (22, 0))
+  expect with_order(survey, 2, StandingOrder { ..nightly, triggers: [], length }).booked_visits()
+    == [tamping(0, 25, 36), tamping(second_day, 75, 86)]
+}
+
 test "a dip on a bridge is booked after every rest, if its margin reaches the stone" {
   var survey = pitted_track([(46, 9), (57, 9)])
   for at in 40..60 { survey[at].is_on_bridge = true }
@@ -632,6 +657,16 @@ test "one sleeper on the stone doesn't close the void around it" {
 
 test "soft ground doesn't close a void of fifty sleepers" {
   expect year_on_void(beside_soft_ground(long_void(150))).stays_restricted(130, 145)
+}
+
+test "packing half of a void leaves the rest restricted" {
+  limits: List<Limit> = [Limit { defect: :gap, size: 4_000, speed: 40 }]
+  plan = Plan { ..freight_plan([tamping(0, 100, 200)]), days: 365, limits }
+  found = forecast(Track(Design {}, long_void()), plan)
+  expect found.lives == [Life { days: 365, ending: :holding }] and not found.counts.has(0)
+  expect found.reports[0].restrictions
+    == [Restriction { stretch: Stretch { start: 207, end: 299 }, speed: 40 }]
+  expect found.reports[0].profile[150].gap == 0
 }
 
 test "a track that's made from a profile forgets that its dip was settled stone" {

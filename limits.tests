@@ -23,6 +23,12 @@ test "a defect of exactly the row's size counts, and half a micrometer less does
   expect required_speeds(sleepers_at([-1, 0, -5_000, 0, 0]), dip_limits)[2] is none
 }
 
+test "a row of size 0 restricts perfect track, and one of a micrometer doesn't" {
+  row = Limit { defect: each(Defect.gap, Defect.dip(8), Defect.hump(8)), size: 0, speed: 80 }
+  expect find_restrictions(level_track(10), [row]) == [restriction(0, 10, 80)]
+  expect find_restrictions(level_track(10), [Limit { ..row, size: 1 }]).is_empty()
+}
+
 test "a steady gradient needs no restriction, even at its ends" {
   slope = sleepers_at(List.filled_by(20, at => 500_000_000 + at * 15_000))
   rows = dip_limits[..] + [Limit { defect: :hump(8), size: 1, speed: 10 }]

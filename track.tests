@@ -1,7 +1,7 @@
 import random
 import ./limits { Limit, Restriction, find_restrictions }
 import ./plain { PlainTrack, any_design, any_repair, any_survey }
-import ./samples { dipped_track, express, freight, level_track, repair_of }
+import ./samples { dipped_track, express, freight, level_track, pitted_track, repair_of }
 import ./survey { Stretch, twice_dip }
 
 fn worn(survey: [Sleeper], train: Train, times: Size) -> List<Sleeper> {
@@ -83,6 +83,15 @@ test "the first train after a repair runs on the loose stone that it left" {
   track.repair(repair_of(0, 20))
   track.run(Train { ..express, axles: 4_000 }, 1)
   expect track.sleepers.all(one => one.height == -77 and one.looseness == 923)
+}
+
+test "a chord of 0 only repacks" {
+  var survey = pitted_track([(50, 9)])
+  survey[50].gap = 2_000
+  var track = Track(Design {}, survey), expected = copy survey
+  track.repair(Repair { ..repair_of(50, 51, 30_000), chord: 0 })
+  expected[50] = Sleeper { ..survey[50], gap: 0, looseness: 1_600 }
+  expect track.profile() == expected
 }
 
 test "a repair that's off the track, or backward, is refused" {

@@ -103,6 +103,31 @@ static void a_repair_lifts_to_its_limit_and_a_bad_one_throws() {
   EXPECT(track.profile()[2].height == -4'000);
 }
 
+static bool are_same(const std::vector<Sleeper> &profile, const std::vector<Sleeper> &other) {
+  auto fields = [](const Sleeper &one) {
+    return std::tie(one.height, one.stiffness, one.is_on_bridge, one.gap, one.looseness);
+  };
+  return std::equal(profile.begin(), profile.end(), other.begin(), other.end(),
+                    [&](auto &one, auto &twin) { return fields(one) == fields(twin); });
+}
+
+static void a_track_that_was_moved_from_refuses_calls() {
+  Track first(level_track(100));
+  first.run(freight, 1'000);
+  auto worn = first.profile();
+  EXPECT(!are_same(worn, level_track(100)));
+
+  Track second = std::move(first);
+  EXPECT(are_same(second.profile(), worn));
+  EXPECT(thrown<std::logic_error>([&] { first.profile(); }).has_value());
+  EXPECT(thrown<std::logic_error>([&] { first.run(freight); }).has_value());
+  EXPECT(thrown<std::logic_error>([&] { first.repair({{40, 60}, 30'000, 40}); }).has_value());
+  EXPECT(thrown<std::logic_error>([&] { first.forecast(Plan{}); }).has_value());
+
+  first = std::move(second);
+  EXPECT(are_same(first.profile(), worn));
+}
+
 static void forecasts_on_several_threads_agree_and_leave_the_track_alone() {
   auto survey = level_track(300);
   survey[150].height = -9'000;
@@ -291,6 +316,7 @@ int main() {
   a_cliff_gives_way();
   a_track_carries_on_after_refusing_a_train();
   a_repair_lifts_to_its_limit_and_a_bad_one_throws();
+  a_track_that_was_moved_from_refuses_calls();
   forecasts_on_several_threads_agree_and_leave_the_track_alone();
   a_bad_plan_throws();
   every_field_of_an_order_reaches_the_library();
