@@ -173,7 +173,6 @@ proof fn booking_keeps_verdicts(start: Track, before: Plan, after: Plan, day: Si
 proof fn booking_keeps_lives(
   lives: [Life],
   more: [Life],
-  reports: [Report],
   start: Track,
   before: Plan,
   after: Plan,
@@ -182,10 +181,9 @@ proof fn booking_keeps_lives(
 ) {
   require books_on(day, before, after), more.size == after.visits.size, lives.is_prefix_of(more)
   require every i in lives.size..more.size { more[i] == unmade }
-  require are_lives_so_far(lives, start, before, day, dawn), are_borne_out(lives, reports, before)
+  require are_lives_so_far(lives, start, before, day, dawn)
   require none_is_reworked(lives, start.sleepers, before.visits, day - 1)
   claim are_lives_so_far(more, start, after, day, dawn)
-  claim are_borne_out(more, reports, after)
   claim none_is_reworked(more, start.sleepers, after.visits, day - 1)
 
   prove every i, visit in after.visits {

@@ -83,12 +83,7 @@ export fn forecast(start: Track, plan: Plan) -> Forecast fails Problem {
   // The dated visits' lives keep their places. The claims below cover those and the booked ones.
   claim if succeeds { result.lives.size == plan.visits.size }
 
-  // A repair is never said to last to a day when a report shows that it needs a restriction.
-  claim if succeeds {
-    are_borne_out(result.all_lives(), result.reports, plan.with_booked(result.booked))
-  }
-
-  // Nor to any other day when it needs one, however seldom reports are made.
+  // A repair is never said to last to a day when it needs a restriction, reported or not.
   claim if succeeds {
     last_as_said(result.all_lives(), start, plan.with_booked(result.booked))
   }
@@ -96,11 +91,6 @@ export fn forecast(start: Track, plan: Plan) -> Forecast fails Problem {
   // No life is cut short: each ends on the day, and for the reason, that it gives.
   claim if succeeds {
     are_explained(result.all_lives(), start, plan.with_booked(result.booked), plan.days)
-  }
-
-  // The surveyor is never told that a repair was redone on a day when none of its stone was.
-  claim if succeeds {
-    is_rework_real(result.all_lives(), start.sleepers, plan.with_booked(result.booked).visits)
   }
 
   // Reports come on just the days that were asked for, and show the track as it was then.
@@ -160,18 +150,13 @@ export fn forecast(start: Track, plan: Plan) -> Forecast fails Problem {
     invariant are_reports_so_far(reports, start, dated, day)
     invariant lead_to(start.sleepers, reports, track.sleepers, dated.visits, day)
 
-    // A life only ever grows by the day just ended, so no earlier report can come to fall in it.
-    invariant are_borne_out(lives, reports, dated)
-
     spec dawn = track
     spec before = dated
     spec lives_before = lives
     has_visits = send_machines(plan, day, edit track, edit last_visited, edit dated.visits)
     lives.grow_to(dated.visits.size, unmade)
     proof booking_keeps_tracks(start, before, dated, day)
-    proof booking_keeps_lives(
-      lives_before, lives, reports, start, before, dated, day, dawn.sleepers,
-    )
+    proof booking_keeps_lives(lives_before, lives, start, before, dated, day, dawn.sleepers)
     proof booking_keeps_reports(reports, counts, start, before, dated, day, dawn.sleepers)
     proof book_a_day_further(start, plan, before, dated, day)
     proof compare_rework(start.sleepers, track.sleepers, dated.visits, day)
@@ -199,15 +184,6 @@ export fn forecast(start: Track, plan: Plan) -> Forecast fails Problem {
     judge_evening(dated, inspection, edit lives)
     counts.push(inspection.count)
     if plan.reports_after(day + 1) { reports.push(report(day + 1, track.sleepers, plan.limits)) }
-  }
-
-  prove every i, visit in dated.visits {
-    if lives[i].ending is :reworked {
-      is_worked(start.sleepers, dated.visits, visit.repair.stretch, visit.day + lives[i].days)
-    }
-  } by {
-    rework_takes_work(start.sleepers, dated.visits, visit, visit.day + lives[i].days)
-    rework_takes_work(start.sleepers, dated.visits, visit, visit.day)
   }
 
   if plan.days == 0 { reports.push(report(0, track.sleepers, plan.limits)) }

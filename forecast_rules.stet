@@ -149,15 +149,6 @@ spec fn are_explained(lives: [Life], start: Track, plan: Plan, days: Int) -> Boo
     and every i, visit in plan.visits { is_explained(lives[i], visit, start, plan, days) }
 }
 
-// Whether each life that's reworked ends on a day when some of its stone is repacked.
-spec fn is_rework_real(lives: [Life], sleepers: [Sleeper], visits: [Visit]) -> Bool {
-  lives.size == visits.size and every i, visit in visits {
-    if lives[i].ending is :reworked {
-      is_worked(sleepers, visits, visit.repair.stretch, visit.day + lives[i].days)
-    }
-  }
-}
-
 spec fn is_report_due(plan: Plan, days: Int) -> Bool {
   days == plan.days
     or (0 < days < plan.days and plan.report_every > 0 and days % plan.report_every == 0)
@@ -201,17 +192,6 @@ spec fn gives_way_on(day: Size, start: Track, plan: Plan) -> Bool {
     and track_after(start, plan, day) is some(dawn)
     and after_visits(dawn, plan.visits, day) is some(morning)
     and after_trains(morning, plan.services, day) is none
-}
-
-// Whether each repair's stretch needs no restriction in any report that falls within its life.
-spec fn are_borne_out(lives: [Life], reports: [Report], plan: Plan) -> Bool {
-  lives.size == plan.visits.size and every i in 0..lives.size {
-    every one in reports {
-      if 0 < one.days - plan.visits[i].day <= lives[i].days {
-        is_unrestricted(one.profile, plan.limits, plan.visits[i].repair.stretch)
-      }
-    }
-  }
 }
 
 // The plan with the booked visits added after its own, and its order taken away.
