@@ -30,14 +30,6 @@ pub proof fn clearances_change_no_work(start: Track, plan: Plan, other: Plan) {
   }
 }
 
-// Whether two plans differ only in their tables' clearances.
-spec fn is_same_but_for_clearances(plan: Plan, other: Plan) -> Bool {
-  differ_only_in_clearances(plan.limits, other.limits)
-    and other == Plan { ..plan, limits: other.limits }
-}
-
-// The rest of this file only serves the proof.
-
 // Whether the first `days` days book the same visits, after the `own` dated ones, and leave the
 // same track.
 spec fn agree_for(days: Size, start: Track, own: Size, dated: Plan, redated: Plan) -> Bool {

@@ -1,6 +1,7 @@
 // Follows a plan of traffic and repairs day by day, and finds how long each repair lasts.
 
-part forecast_rules, booking_rules, replay_proofs, clearance_proofs
+part forecast_rules, booking_rules
+part forecast_proofs, booking_proofs, replay_proofs, clearance_proofs
 
 import ./limits {
   Inspection, Limit, Restriction, are_needed, differ_only_in_clearances, needs_are_unique,
