@@ -67,10 +67,3 @@ spec fn is_alike(plan: Plan, other: Plan) -> Bool {
     and other.limits == plan.limits
     and other.report_every == plan.report_every
 }
-
-// The terms below are for the claims of the forecast's own steps.
-
-// What `resting_on` comes to, when it's read from each sleeper's last visit.
-spec fn resting_by_marks(last_visited: [Int], rest: Int, day: Int) -> [Bool] {
-  last_visited.map(last => last != unvisited and day - last <= rest)
-}

@@ -201,73 +201,3 @@ spec fn is_same_but_for_clearances(plan: Plan, other: Plan) -> Bool {
   differ_only_in_clearances(plan.limits, other.limits)
     and other == Plan { ..plan, limits: other.limits }
 }
-
-// The terms below are for the claims of the forecast's own steps.
-
-// Whether a visit's life is as it should be when a day's machines have left.
-spec fn is_judged(
-  before: Life,
-  after: Life,
-  visit: Visit,
-  plan: Plan,
-  day: Int,
-  sleepers: [Sleeper],
-) -> Bool {
-  is_good = is_unrestricted(sleepers, plan.limits, visit.repair.stretch)
-  if visit.day == day {
-    after.days == 0
-      and if is_good { after.ending is :holding } else { after.ending is :ineffective }
-  } else if before.ending is :holding and is_reworked(sleepers, plan.visits, visit, day) {
-    after.days == before.days and after.ending is :reworked
-  } else if before.ending is :holding and not is_good {
-    after.days == before.days and after.ending is :restricted
-  } else {
-    after == before
-  }
-}
-
-// Whether a life has gained a day just if it was holding and its stretch is still good.
-spec fn is_aged(before: Life, after: Life, is_good: Bool) -> Bool {
-  if before.ending is :holding and is_good {
-    after.ending is :holding and after.days == before.days + 1
-  } else if before.ending is :holding {
-    after.ending is :restricted and after.days == before.days
-  } else {
-    after == before
-  }
-}
-
-// Whether `after` has the day at each sleeper that one of its visits covers, and no other change.
-spec fn marks_day(before: [Int], after: [Int], visits: [Visit], day: Int) -> Bool {
-  after.size == before.size and every at, last in before {
-    after[at] == if any visit in visits { visit.works_on(at, day, day + 1) } { day } else { last }
-  }
-}
-
-// Whether each sleeper has the last of the first `days` days when a visit covered it, if any did.
-spec fn are_last_visits(last_visited: [Int], visits: [Visit], days: Int) -> Bool {
-  every at, last in last_visited {
-    (last == unvisited
-        or (last < days and any visit in visits { visit.works_on(at, last, last + 1) }))
-      and every visit in visits { not visit.works_on(at, last + 1, days) }
-  }
-}
-
-// Whether no repair that still holds had been reworked when `day`'s machines left.
-spec fn none_is_reworked(lives: [Life], sleepers: [Sleeper], visits: [Visit], day: Int) -> Bool {
-  lives.size == visits.size and every i, visit in visits {
-    if lives[i].ending is :holding { not is_reworked(sleepers, visits, visit, day) }
-  }
-}
-
-// Whether a sleeper has stone, and was last visited after `day`.
-spec fn is_marked(sleepers: [Sleeper], last_visited: [Int], at: Int, day: Int) -> Bool {
-  is_on_stone(sleepers, at) and at < last_visited.size and last_visited[at] > day
-}
-
-// What `is_reworked` comes to, when it's read from each sleeper's last visit.
-spec fn is_half_marked(sleepers: [Sleeper], last_visited: [Int], made: Visit) -> Bool {
-  own = range_list(made.repair.stretch.start, made.repair.stretch.end)
-  stone = own.count(at => is_on_stone(sleepers, at))
-  stone > 0 and 2 * own.count(at => is_marked(sleepers, last_visited, at, made.day)) >= stone
-}
