@@ -62,5 +62,5 @@ pub fn repair_of(start: Size, end: Size, lift_limit: Depth = 50_000) -> Repair {
 
 // Rolls a wheel along the whole track at once.
 pub fn all_squeezes(design: Design, train: Train, sleepers: [Sleeper]) -> List<F64> {
-  peak_squeezes(design, train, sleepers, Stretch { start: 0, end: sleepers.size })
+  peak_squeezes(design, train.axle(), sleepers, Stretch { start: 0, end: sleepers.size })
 }

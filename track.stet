@@ -103,6 +103,7 @@ fn Track.settle(edit self) {
   claim have_only_sunk(old @sleepers, @sleepers)
   claim keeps_to_stone(old self, self)
 
+  // The stone may give way, so what's owed and the count are only changed once it has sunk.
   var owed = copy @owed
   @wear.add_up(@design.stone, edit owed)
   sink_stone(edit @sleepers, edit owed, edit @rail.settled)
@@ -146,7 +147,11 @@ export fn Track.repair(edit self, repair: Repair) fails OffTrack {
   }
 
   repair.check_fits(@sleepers.size)
-  @wear.collect(@design.stone, edit @owed)  // The trains so far ran on the track as it was.
+
+  // The trains so far ran on the track as it was.
+  @wear.add_up(@design.stone, edit @owed)
+  @wear.start_count()
+
   tamp(@design.stone, repair, edit @sleepers)
   @rail.forget_voids(repair.stretch)
   @wear.notice_within(repair.stretch, @sleepers, @design.step)

@@ -8,16 +8,17 @@ import ./design { Design, Stone }
 import ./lengths { Lengths }
 import ./settle { firm_rate, settlement }
 import ./survey { Depth, GaveWay, Looseness, Sleeper, Stretch }
-import ./wheels { Train, influence, peak_squeezes }
+import ./wheels { Axle, Train, influence, peak_squeezes }
 
 const section_size = 128
 
-// No more different trains than this are counted at once.
-const max_kinds = 256
+// One count holds no more different trains than this. Two that differ only in length are different
+// trains, though they have one kind of axle.
+const max_counted_trains = 256
 
 // This bounds the memory if every train has a weight of its own. It's more than one count needs, or
 // each count would push out just the axles that come next.
-const max_remembered = 2 * max_kinds
+const max_remembered_axles = 2 * max_counted_trains
 
 pub type Wear { sections: List<Section>, passed: Map<Train, Tally> }
 
@@ -29,24 +30,25 @@ type Section {
   // The section and all that can influence it, as they lately were. `seen[0]` is sleeper `first`.
   first: Size,
   seen: List<Sleeper>,
-  // What each kind of axle does if the track is as in `seen`. The keys are trains of one axle.
-  rates: Map<Train, Rates>,
+  // What each kind of axle does if the track is as in `seen`.
+  rates: Map<Axle, Rates>,
 }
 
-// What one axle does to a section.
+// What one axle does to a section, in micrometers.
 data Rates {
   // How far it settles each sleeper on firm stone, with 0 for the others, and the most of those.
   firm: List<F64>,
-  deepest: F64,
+  fastest_firm: F64,
   // The others, fastest first. A train doesn't settle these in proportion to its length.
   loose: List<Loose>,
-  // The places in `loose` of those that a train may settle most.
-  rivals: List<Size>,
+  // Where each run of equally loose sleepers starts in `loose`. A run's first settles furthest
+  // under a train of any length, so the search for the deepest can skip the rest of the run.
+  run_starts: List<Size>,
 }
 
-// `at` counts from the section's start. A train's first axle settles it by `at_first`, and no later
-// one by more.
-data Loose { at: Size, looseness: Looseness, firm_rate: F64, at_first: F64 }
+// A sleeper on loose stone. `at` counts from the section's start. A train's first axle settles it
+// by `first_rate`, and no later one by more.
+data Loose { at: Size, looseness: Looseness, firm_rate: F64, first_rate: F64 }
 
 // Whether none of a sleeper's lengths differs by more than `step`. Its other fields never change.
 spec fn is_alike(seen: Sleeper, now: Sleeper, step: Depth) -> Bool {
@@ -103,11 +105,11 @@ pub fn Wear.count(edit self, design: Design, train: Train) -> F64 {
     return tally.deepest
   }
 
-  axle = train.one_axle()
+  axle = train.axle()
   var deepest = 0.0
   for edit section in @sections {
     if not section.rates.has(axle) {
-      if section.rates.size >= max_remembered {
+      if section.rates.size >= max_remembered_axles {
         section.rates.swap_remove(section.spare_axle(@passed))
       }
 
@@ -123,10 +125,10 @@ pub fn Wear.count(edit self, design: Design, train: Train) -> F64 {
 
 // Returns the most that a train of these axles settles any sleeper of the section.
 fn Rates.deepest_under(self, stone: Stone, axles: Size) -> F64 {
-  var deepest = F64(axles) * @deepest
-  for i in @rivals {
-    one = @loose[i]
-    if F64(axles) * one.at_first <= deepest { break }
+  var deepest = F64(axles) * @fastest_firm
+  for start in @run_starts {
+    one = @loose[start]
+    if F64(axles) * one.first_rate <= deepest { break }  // Nor could any that's slower go deeper.
     deepest = max(deepest, settlement(stone, one.looseness, one.firm_rate, axles))
   }
 
@@ -135,9 +137,9 @@ fn Rates.deepest_under(self, stone: Stone, axles: Size) -> F64 {
 
 // Chooses an axle to forget. A timetable comes round again, so one of the last to be added is
 // needed least soon.
-fn Section.spare_axle(self, passed: Map<Train, Tally>) -> Train {
-  counted = Set.of(passed.keys().map(train => train.one_axle()))
-  @rates.keys().last_where(axle => not counted.has(axle)) else panic("a full count is collected")
+fn Section.spare_axle(self, passed: Map<Train, Tally>) -> Axle {
+  counted = Set.of(passed.keys().map(train => train.axle()))
+  @rates.keys().last_where(axle => not counted.has(axle)) else panic("no count has that many")
 }
 
 // Undoes the last count of a train.
@@ -145,18 +147,14 @@ pub fn Wear.take_back(edit self, train: Train) {
   if @passed[train].times == 1 { @passed.swap_remove(train) } else { @passed[train].times -= 1 }
 }
 
-pub fn Wear.is_full(self) -> Bool { @passed.size >= max_kinds }
+pub fn Wear.is_full(self) -> Bool { @passed.size >= max_counted_trains }
 
-// Adds the settlement from the trains that were counted to `owed`, and starts a new count.
-pub fn Wear.collect(edit self, stone: Stone, edit owed: [F64]) {
-  @add_up(stone, edit owed)
-  @start_count()
-}
-
+// Adds the settlement from the trains that were counted to `owed`. It leaves the count for
+// `start_count` to end, since a track that gives way under that settlement has to keep its count.
 pub fn Wear.add_up(self, stone: Stone, edit owed: [F64]) {
-  var by_axle = Map<Train, Lengths>()
+  var by_axle = Map<Axle, Lengths>()
   for train, tally in @passed {
-    by_axle.get_or_insert_by(train.one_axle(), () => Lengths()).add(train.axles, tally.times)
+    by_axle.get_or_insert_by(train.axle(), () => Lengths()).add(train.axles, tally.times)
   }
 
   for section in @sections {
@@ -216,13 +214,7 @@ fn has_moved(seen: [Sleeper], now: [Sleeper], step: Depth) -> Bool {
   false
 }
 
-fn find_rates(
-  design: Design,
-  axle: Train,
-  stretch: Stretch,
-  first: Size,
-  seen: [Sleeper],
-) -> Rates {
+fn find_rates(design: Design, axle: Axle, stretch: Stretch, first: Size, seen: [Sleeper]) -> Rates {
   own = Stretch { start: stretch.start - first, end: stretch.end - first }
   squeezes = peak_squeezes(design, axle, seen, own) catch e {
     fail GaveWay { sleeper: first + e.sleeper }
@@ -234,19 +226,23 @@ fn find_rates(
     if sleeper.looseness == 0 {
       firm[at] = rate
     } else {
-      at_first = (1.0 + design.stone.extra(sleeper.looseness)) * rate
-      loose.push(Loose { at, looseness: sleeper.looseness, firm_rate: rate, at_first })
+      first_rate = (1.0 + design.stone.extra(sleeper.looseness)) * rate
+      loose.push(Loose { at, looseness: sleeper.looseness, firm_rate: rate, first_rate })
     }
   }
 
-  loose.sort_by(one => -one.at_first)
+  loose.sort_by(one => -one.first_rate)
 
-  // Even track has many near ties, but stone that's just as loose can't overtake the one before.
-  var rivals = List<Size>()
+  fastest_firm = firm.max() else panic("no section is empty")
+  Rates { firm, fastest_firm, run_starts: find_run_starts(loose), loose }
+}
+
+// Level track that has just been repacked is all one run, which is what keeps it quick.
+fn find_run_starts(loose: [Loose]) -> List<Size> {
+  var starts = List<Size>()
   for i, one in loose {
-    if i == 0 or one.looseness != loose[i - 1].looseness { rivals.push(i) }
+    if i == 0 or one.looseness != loose[i - 1].looseness { starts.push(i) }
   }
 
-  deepest = firm.max() else panic("no section is empty")
-  Rates { firm, deepest, loose, rivals }
+  starts
 }

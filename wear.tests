@@ -2,11 +2,17 @@ import random
 import ./plain { any_survey, plain_settlement }
 import ./samples { all_squeezes, express, freight, level_track }
 
+// Adds what was counted to `owed` and starts a new count, as a track does.
+fn Wear.collect(edit self, edit owed: [F64]) {
+  @add_up(Stone {}, edit owed)
+  @start_count()
+}
+
 // Returns what one express does to each sleeper.
 fn owed_for_a_train(edit wear: Wear, size: Size) -> List<F64> {
   var owed = List.filled(size, 0.0)
   _ = wear.count(Design {}, express)
-  wear.collect(Stone {}, edit owed)
+  wear.collect(edit owed)
   owed
 }
 
@@ -92,16 +98,17 @@ test "trains of any lengths count and add up just as they do one by one" (seed: 
   }
 
   var owed = List.filled(survey.size, 0.0)
-  wear.collect(Stone {}, edit owed)
+  wear.collect(edit owed)
   for at, total in expected { expect (owed[at] - total).abs() <= 1e-6 * (1.0 + total) }
 }
 
 test "what's remembered stays bounded when every train has a weight of its own" {
   var wear = Wear(level_track(1)), owed: List<F64> = [0.0]
-  for i in 0..3 * max_kinds {
+  for i in 0..3 * max_counted_trains {
     _ = wear.count(Design {}, Train { ..express, axle_load: 17_000 + i })
-    if wear.is_full() { wear.collect(Stone {}, edit owed) }
-    expect wear.passed.size < max_kinds and wear.sections[0].rates.size <= 2 * max_kinds
+    if wear.is_full() { wear.collect(edit owed) }
+    expect wear.passed.size < max_counted_trains
+      and wear.sections[0].rates.size <= 2 * max_counted_trains
   }
 }
 
@@ -109,7 +116,7 @@ test "a timetable with one train too many doesn't lose all that's remembered" {
   var wear = Wear(level_track(1)), owed: List<F64> = [0.0]
   for i in 0..257 {
     _ = wear.count(Design {}, Train { ..express, axle_load: 17_000 + i })
-    wear.collect(Stone {}, edit owed)
+    wear.collect(edit owed)
   }
 
   expect wear.sections[0].rates.size == 257
@@ -117,7 +124,7 @@ test "a timetable with one train too many doesn't lose all that's remembered" {
 
 test "as many kinds of axle as fit are remembered, and the latest are among them" (seed: u64) {
   var rng = random.new(seed)
-  var wear = Wear(level_track(1)), owed: List<F64> = [0.0], met = Set<Train>()
+  var wear = Wear(level_track(1)), owed: List<F64> = [0.0], met = Set<Axle>()
   kinds = 1 + rng.below(2_000)
   for _ in 0..8 {
     latest = List.filled_by(rng.below(257), _ => {
@@ -125,8 +132,8 @@ test "as many kinds of axle as fit are remembered, and the latest are among them
     })
 
     for train in latest { _ = wear.count(Design {}, train) }
-    wear.collect(Stone {}, edit owed)
-    axles = latest.map(train => Train { ..train, axles: 1 })
+    wear.collect(edit owed)
+    axles = latest.map(train => train.axle())
     met.extend(axles)
 
     remembered = wear.sections[0].rates

@@ -21,8 +21,12 @@ pub data Train {
   speed: Speed,
 } where unsprung_mass <= axle_load
 
-// A train's axles all press the ground alike, so this stands for trains of any length.
-pub fn Train.one_axle(self) -> Train { Train { ..self, axles: 1 } }
+// A kind of axle, which is all that a wheel's force depends on. Trains of any length may share one.
+pub data Axle { load: AxleMass, unsprung_mass: AxleMass, speed: Speed }
+
+pub fn Train.axle(self) -> Axle {
+  Axle { load: @axle_load, unsprung_mass: @unsprung_mass, speed: @speed }
+}
 
 // No rail would survive a blow of a thousand tonnes.
 const breaking_force = 1e7
@@ -34,7 +38,7 @@ pub const influence = 2 * reach + 1
 // goes by. `sleepers` may be cut off at `influence` from the stretch.
 pub fn peak_squeezes(
   design: Design,
-  train: Train,
+  axle: Axle,
   sleepers: [Sleeper],
   stretch: Stretch,
 ) -> List<F64> {
@@ -44,7 +48,7 @@ pub fn peak_squeezes(
 
   seats = padded_seats(sleepers)
   var rail = Beam(design.bending()), peaks = List.filled(seats.size, 0.0)
-  forces = wheel_forces(design, train, sleepers, seats)
+  forces = wheel_forces(design, axle, sleepers, seats)
 
   // A wheel that's further off doesn't press the stretch, and near a cut its force is wrong.
   for at in max(stretch.start - reach, 0)..min(stretch.end + reach, sleepers.size) {
@@ -74,15 +78,15 @@ fn padded_seats(sleepers: [Sleeper]) -> List<Seat> {
 
 // Returns the wheel's force over each sleeper: its load, and what it takes to turn the unsprung
 // mass along its path. That's the path of the loaded rail, so a hidden gap or soft ground is a dip.
-fn wheel_forces(design: Design, train: Train, sleepers: [Sleeper], seats: [Seat]) -> List<F64> {
-  load = gravity * F64(train.axle_load) / 2.0
+fn wheel_forces(design: Design, axle: Axle, sleepers: [Sleeper], seats: [Seat]) -> List<F64> {
+  load = gravity * F64(axle.load) / 2.0
   var rail = Beam(design.bending()), path = List<F64>()
   for at, sleeper in sleepers {
     path.push(F64(sleeper.height) - rail.press(seats[at..at + width], load)[reach])
   }
 
-  sleepers_a_second = F64(train.speed) / 3.6 * 1_000.0 / F64(design.spacing)
-  inertia = 1e-6 * F64(train.unsprung_mass) / 2.0 * sleepers_a_second.powi(2)
+  sleepers_a_second = F64(axle.speed) / 3.6 * 1_000.0 / F64(design.spacing)
+  inertia = 1e-6 * F64(axle.unsprung_mass) / 2.0 * sleepers_a_second.powi(2)
   List.filled_by(path.size, at => {
     turn = if 0 < at < path.size - 1 { path[at - 1] - 2.0 * path[at] + path[at + 1] } else { 0.0 }
     load + inertia * turn

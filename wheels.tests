@@ -4,7 +4,7 @@ import ./plain { any_design, any_survey }
 import ./samples { all_squeezes, dipped_track, express, level_track, sleepers_at }
 
 fn forces(train: Train, sleepers: [Sleeper]) -> List<F64> {
-  wheel_forces(Design {}, train, sleepers, padded_seats(sleepers))
+  wheel_forces(Design {}, train.axle(), sleepers, padded_seats(sleepers))
 }
 
 const standing_force = 83_385.0  // Half of the express's 17 tonnes.
@@ -33,7 +33,7 @@ test "a wheel hits a kink harder where the sleepers are closer" {
     each((300, 1_800, 18_000.0), (600, 900, 2_250.0), (1_000, 1_800, 1_620.0))
 
   train = Train { ..express, speed: 108, unsprung_mass }
-  found = wheel_forces(Design { spacing }, train, kink, padded_seats(kink))
+  found = wheel_forces(Design { spacing }, train.axle(), kink, padded_seats(kink))
   expect (found[3] - standing_force - extra).abs() < 0.01
 }
 
@@ -113,7 +113,7 @@ test "a stretch is pressed the same when the track is cut off beyond its influen
 
   whole = all_squeezes(design, express, track)
   stretch = Stretch { start: influence, end: influence + 3 }
-  for i, squeeze in peak_squeezes(design, express, track[5..track.size - 5], stretch) {
+  for i, squeeze in peak_squeezes(design, express.axle(), track[5..track.size - 5], stretch) {
     expect (squeeze - whole[5 + influence + i]).abs() < 0.01
   }
 }
