@@ -1,6 +1,6 @@
 // Finds the stretches of track that need a speed restriction.
 
-part limits_proofs
+part limits_rules, limits_proofs
 
 import ./survey { Depth, Sleeper, Stretch, twice_dip }
 
@@ -28,93 +28,6 @@ pub data Trigger { defect: Defect, size: Depth }
 
 pub data Restriction { stretch: Stretch, speed: Speed }
 
-// What a row means, written apart from the code that measures. A sleeper's dip is how far it lies
-// below the middle of the chord, and both sides are doubled to keep them whole.
-pub spec fn has_defect(defect: Defect, size: Depth, sleepers: [Sleeper], at: Int) -> Bool {
-  require 0 <= at < sleepers.size
-
-  room = min(at, sleepers.size - 1 - at)
-  here = sleepers[at].height
-  match defect {
-    :dip(reach) => {
-      span = min(reach, room)
-      2 * (here + size) <= sleepers[at - span].height + sleepers[at + span].height
-    }
-    :hump(reach) => {
-      span = min(reach, room)
-      2 * (here - size) >= sleepers[at - span].height + sleepers[at + span].height
-    }
-    :gap => size <= sleepers[at].gap
-  }
-}
-
-spec fn is_breached(limit: Limit, sleepers: [Sleeper], at: Int) -> Bool {
-  require 0 <= at < sleepers.size
-
-  has_defect(limit.defect, limit.size, sleepers, at)
-}
-
-// Whether a row finds its defect at a sleeper, or within its clearance of it.
-spec fn covers(limit: Limit, sleepers: [Sleeper], at: Int) -> Bool {
-  any near in 0..sleepers.size {
-    is_breached(limit, sleepers, near) and near - limit.clearance <= at <= near + limit.clearance
-  }
-}
-
-// The same, of just the defects before `end`.
-spec fn is_within(limit: Limit, sleepers: [Sleeper], at: Int, end: Int) -> Bool {
-  any near in 0..min(end, sleepers.size) {
-    is_breached(limit, sleepers, near) and near - limit.clearance <= at <= near + limit.clearance
-  }
-}
-
-// Whether `speed` is the lowest that the table requires at a sleeper, or none if it requires none.
-spec fn is_required(speed: Speed?, sleepers: [Sleeper], limits: [Limit], at: Int) -> Bool {
-  require 0 <= at < sleepers.size
-
-  if speed is some(lowest) {
-    (any limit in limits { covers(limit, sleepers, at) and limit.speed == lowest })
-      and every limit in limits {
-        if covers(limit, sleepers, at) { lowest <= limit.speed }
-      }
-  } else {
-    every limit in limits { not covers(limit, sleepers, at) }
-  }
-}
-
-// Stands for no restriction where claims compare speeds, since it's faster than any.
-pub const full_speed = 1_001
-
-// The lowest speed of the rows that find their defects at a sleeper, or `full_speed` if none does.
-// It leaves out clearances, as a standing order does.
-pub spec fn allowed_speed(sleepers: [Sleeper], limits: [Limit], at: Int) -> Int {
-  require 0 <= at < sleepers.size
-  claim result <= full_speed
-  claim result == full_speed
-    or any limit in limits { is_breached(limit, sleepers, at) and limit.speed == result }
-  claim every limit in limits {
-    if is_breached(limit, sleepers, at) { result <= limit.speed }
-  }
-
-  last = limits.last() else return full_speed
-  others = allowed_speed(sleepers, limits[..limits.size - 1], at)
-  if is_breached(last, sleepers, at) { min(others, last.speed) } else { others }
-}
-
-// Whether the restrictions are in order and share no sleeper, and each has some, all before `end`.
-spec fn are_apart(found: [Restriction], end: Int) -> Bool {
-  (every one in found { one.stretch.start < one.stretch.end <= end }) and every i in 0..found.size {
-    every j in 0..i { found[j].stretch.end <= found[i].stretch.start }
-  }
-}
-
-// Whether any two restrictions that touch have different speeds.
-spec fn are_joined(found: [Restriction]) -> Bool {
-  every i in 1..found.size {
-    if found[i - 1].stretch.end == found[i].stretch.start { found[i - 1].speed != found[i].speed }
-  }
-}
-
 pub fn Defect.is_found(self, size: Depth, sleepers: [Sleeper], at: Size) -> Bool {
   require at < sleepers.size
   claim result == has_defect(self, size, sleepers, at)
@@ -140,11 +53,6 @@ pub fn defect_speed(sleepers: [Sleeper], limits: [Limit], at: Size) -> Speed? {
   }
 
   lowest
-}
-
-spec fn are_required(speeds: [Speed?], sleepers: [Sleeper], limits: [Limit]) -> Bool {
-  speeds.size == sleepers.size
-    and every at, speed in speeds { is_required(speed, sleepers, limits, at) }
 }
 
 // Returns the lowest speed that the table requires at each sleeper, or none where it requires none.
@@ -177,17 +85,6 @@ fn Limit.impose(self, sleepers: [Sleeper], edit speeds: [Speed?]) {
     end = min(at + @clearance + 1, sleepers.size)
     for near in start..end { speeds[near] = min(speeds[near] else @speed, @speed) }
   }
-}
-
-pub spec fn is_unrestricted(sleepers: [Sleeper], limits: [Limit], stretch: Stretch) -> Bool {
-  stretch.end <= sleepers.size
-    and every at in stretch.start..stretch.end { is_required(none, sleepers, limits, at) }
-}
-
-pub spec fn number_restricted(sleepers: [Sleeper], limits: [Limit]) -> Int {
-  range_list(0, sleepers.size).count(at => {
-    0 <= at < sleepers.size and not is_required(none, sleepers, limits, at)
-  })
 }
 
 // A profile that has been measured against a table, so that it's cheap to ask about any stretch.
@@ -228,20 +125,6 @@ pub fn Inspection.is_clear(self, stretch: Stretch) -> Bool {
   true
 }
 
-// Whether `found` is the one right list of restrictions for a profile.
-pub spec fn are_needed(found: [Restriction], sleepers: [Sleeper], limits: [Limit]) -> Bool {
-  are_apart(found, sleepers.size)
-    and are_joined(found)
-    and (every one in found {
-      every at in one.stretch.start..one.stretch.end {
-        is_required(one.speed, sleepers, limits, at)
-      }
-    })
-    and every at in 0..sleepers.size {
-      is_required(none, sleepers, limits, at) or any one in found { one.stretch.has(at) }
-    }
-}
-
 // Returns the restrictions that a profile needs, in order along the track. Each is as long as it
 // can be, so two that touch have different speeds.
 export fn find_restrictions(sleepers: [Sleeper], limits: [Limit]) -> List<Restriction> {
@@ -269,21 +152,6 @@ export fn find_restrictions(sleepers: [Sleeper], limits: [Limit]) -> List<Restri
   }
 
   join_runs(required_speeds(sleepers, limits))
-}
-
-// Whether the restrictions say just what `speeds` does, for the sleepers before `end`.
-spec fn are_runs(found: [Restriction], speeds: [Speed?], end: Int) -> Bool {
-  require 0 <= end <= speeds.size
-
-  are_apart(found, end)
-    and (every one in found {
-      every at in one.stretch.start..one.stretch.end { speeds[at] == one.speed }
-    })
-    and every at in 0..end {
-      if speeds[at] is not none {
-        any one in found { one.stretch.has(at) }
-      }
-    }
 }
 
 // Makes one restriction of each run of sleepers that need the same speed.

@@ -1,5 +1,5 @@
 // Proves that a profile has only one right list of restrictions, and that a defect's own speed
-// doesn't depend on a clearance.
+// doesn't depend on a clearance. The library never runs any of this.
 
 part of limits
 
@@ -52,15 +52,6 @@ proof fn need_is_shared(
   } by {
     need_is_whole(one, found, sleepers, limits)
     need_is_whole(twin, other, sleepers, limits)
-  }
-}
-
-// Whether two tables have the same rows, apart from their clearances.
-pub spec fn differ_only_in_clearances(limits: [Limit], others: [Limit]) -> Bool {
-  others.size == limits.size and every i, limit in limits {
-    others[i].defect == limit.defect
-      and others[i].size == limit.size
-      and others[i].speed == limit.speed
   }
 }
 

@@ -1,7 +1,35 @@
-// Proves that a shift has only one right answer, whatever the table's clearances. The library never
-// runs any of this.
+// Proves that a shift books what its rule says, and that there's only one such answer, whatever the
+// table's clearances. The library never runs any of this.
 
 part of shift
+
+proof fn filled_is_right(
+  booked: [Job],
+  jobs: [Job],
+  order: StandingOrder,
+  sleepers: [Sleeper],
+  limits: [Limit],
+  due: [Bool],
+) {
+  require are_the_jobs(jobs, order, sleepers, limits, due), is_filled(booked, jobs, order.length)
+  claim is_right_shift(booked.map(job => job.stretch), order, sleepers, limits, due)
+}
+
+proof fn places_count_up(piece: Stretch, taken: [Bool], length: Int, at: Int) {
+  require is_piece(piece, taken, length), piece.start <= at < piece.end
+  decreases at - piece.start
+  claim place_in_piece(taken, length, at) == at - piece.start
+
+  if at > piece.start { places_count_up(piece, taken, length, at - 1) }
+}
+
+proof fn pieces_are_apart(one: Stretch, other: Stretch, taken: [Bool], length: Int) {
+  require is_piece(one, taken, length), is_piece(other, taken, length)
+  claim one == other or one.end <= other.start or other.end <= one.start
+
+  if one.start <= other.start < one.end { places_count_up(one, taken, length, other.start) }
+  if other.start <= one.start < other.end { places_count_up(other, taken, length, one.start) }
+}
 
 pub proof fn shifts_ignore_clearances(
   booked: [Stretch],

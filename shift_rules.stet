@@ -1,4 +1,4 @@
-// What a shift's claims mean, and the lemmas that prove them. The library never runs any of this.
+// What a shift's claims mean. The library never runs any of this.
 
 part of shift
 
@@ -114,7 +114,7 @@ pub spec fn is_right_shift(
     }
 }
 
-// The rest of this file only serves the proofs.
+// The terms below are for the claims of the module's own steps.
 
 spec fn speed_or_full(speed: Speed?) -> Int {
   if speed is some(low) { low } else { full_speed }
@@ -168,32 +168,4 @@ spec fn is_filled(booked: [Job], jobs: [Job], length: Int) -> Bool {
     and every job in jobs {
       booked.has(job) or used_before(job, booked) + size_of(job.stretch) > length
     }
-}
-
-proof fn filled_is_right(
-  booked: [Job],
-  jobs: [Job],
-  order: StandingOrder,
-  sleepers: [Sleeper],
-  limits: [Limit],
-  due: [Bool],
-) {
-  require are_the_jobs(jobs, order, sleepers, limits, due), is_filled(booked, jobs, order.length)
-  claim is_right_shift(booked.map(job => job.stretch), order, sleepers, limits, due)
-}
-
-proof fn places_count_up(piece: Stretch, taken: [Bool], length: Int, at: Int) {
-  require is_piece(piece, taken, length), piece.start <= at < piece.end
-  decreases at - piece.start
-  claim place_in_piece(taken, length, at) == at - piece.start
-
-  if at > piece.start { places_count_up(piece, taken, length, at - 1) }
-}
-
-proof fn pieces_are_apart(one: Stretch, other: Stretch, taken: [Bool], length: Int) {
-  require is_piece(one, taken, length), is_piece(other, taken, length)
-  claim one == other or one.end <= other.start or other.end <= one.start
-
-  if one.start <= other.start < one.end { places_count_up(one, taken, length, other.start) }
-  if other.start <= one.start < other.end { places_count_up(other, taken, length, one.start) }
 }
