@@ -42,8 +42,7 @@ pub fn Defect.is_found(self, size: Depth, sleepers: [Sleeper], at: Size) -> Bool
 // Returns the lowest speed of the rows that find their defects at a sleeper, or none if none does.
 pub fn defect_speed(sleepers: [Sleeper], limits: [Limit], at: Size) -> Speed? {
   require at < sleepers.size
-  claim allowed_speed(sleepers, limits, at)
-    == if result is some(speed) { speed } else { full_speed }
+  claim result == slowest_found(sleepers, limits, at)
 
   var lowest: Speed? = none
   for limit in limits {
@@ -68,16 +67,19 @@ fn required_speeds(sleepers: [Sleeper], limits: [Limit]) -> List<Speed?> {
 fn Limit.impose(self, sleepers: [Sleeper], edit speeds: [Speed?]) {
   require speeds.size == sleepers.size
   claim every k, before in old speeds {
-    speeds[k] == if covers(self, sleepers, k) { min(before else @speed, @speed) } else { before }
+    speeds[k] == if covers(self, sleepers, k) { slower_of(before, @speed) } else { before }
   }
 
   // Each stretch starts no earlier than the last one ended, so a long clearance costs no more.
   var end = 0
   for at in 0..sleepers.size {
-    invariant every k in max(at - @clearance, 0)..end { is_within(self, sleepers, k, at) }
+    invariant every k in max(at - @clearance, 0)..end {
+      any near in 0..at { reaches(self, sleepers, near, k) }
+    }
+
     invariant every k, before in old speeds {
-      speeds[k]
-        == if is_within(self, sleepers, k, at) { min(before else @speed, @speed) } else { before }
+      is_reached = any near in 0..at { reaches(self, sleepers, near, k) }
+      speeds[k] == if is_reached { slower_of(before, @speed) } else { before }
     }
 
     if not @defect.is_found(@size, sleepers, at) { continue }
@@ -146,7 +148,7 @@ export fn find_restrictions(sleepers: [Sleeper], limits: [Limit]) -> List<Restri
   claim if every limit in limits { limit.clearance == 0 } {
     every one in result {
       every at in one.stretch.start..one.stretch.end {
-        one.speed == allowed_speed(sleepers, limits, at)
+        slowest_found(sleepers, limits, at) == one.speed
       }
     }
   }

@@ -58,6 +58,6 @@ proof fn need_is_shared(
 pub proof fn defects_ignore_clearances(sleepers: [Sleeper], limits: [Limit], others: [Limit]) {
   require differ_only_in_clearances(limits, others)
   claim every at in 0..sleepers.size {
-    allowed_speed(sleepers, limits, at) == allowed_speed(sleepers, others, at)
+    slowest_found(sleepers, limits, at) == slowest_found(sleepers, others, at)
   }
 }

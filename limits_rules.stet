@@ -30,16 +30,14 @@ spec fn is_breached(limit: Limit, sleepers: [Sleeper], at: Int) -> Bool {
 
 // Whether a row finds its defect at a sleeper, or within its clearance of it.
 spec fn covers(limit: Limit, sleepers: [Sleeper], at: Int) -> Bool {
-  any near in 0..sleepers.size {
-    is_breached(limit, sleepers, near) and near - limit.clearance <= at <= near + limit.clearance
-  }
+  any near in 0..sleepers.size { reaches(limit, sleepers, near, at) }
 }
 
-// The same, of just the defects before `end`.
-spec fn is_within(limit: Limit, sleepers: [Sleeper], at: Int, end: Int) -> Bool {
-  any near in 0..min(end, sleepers.size) {
-    is_breached(limit, sleepers, near) and near - limit.clearance <= at <= near + limit.clearance
-  }
+// Whether a row finds its defect at sleeper `from`, and its clearance takes in sleeper `to`.
+spec fn reaches(limit: Limit, sleepers: [Sleeper], from: Int, to: Int) -> Bool {
+  require 0 <= from < sleepers.size
+
+  is_breached(limit, sleepers, from) and from - limit.clearance <= to <= from + limit.clearance
 }
 
 // Whether `speed` is the lowest that the table requires at a sleeper, or none if it requires none.
@@ -56,23 +54,30 @@ spec fn is_required(speed: Speed?, sleepers: [Sleeper], limits: [Limit], at: Int
   }
 }
 
-// Stands for no restriction where claims compare speeds, since it's faster than any.
-pub const full_speed = 1_001
+// Throughout the library, a speed of none is no restriction, which is faster than any.
+pub spec fn is_slower(speed: Speed?, other: Speed?) -> Bool {
+  speed is some(low) and if other is some(high) { low < high }
+}
 
-// The lowest speed of the rows that find their defects at a sleeper, or `full_speed` if none does.
-// It leaves out clearances, as a standing order does.
-pub spec fn allowed_speed(sleepers: [Sleeper], limits: [Limit], at: Int) -> Int {
+pub spec fn slower_of(speed: Speed?, other: Speed?) -> Speed? {
+  if is_slower(other, speed) { other } else { speed }
+}
+
+// The lowest speed of the rows that find their defects at a sleeper, or none if none does. It
+// leaves out clearances, as a standing order does, so the table may require a lower one.
+pub spec fn slowest_found(sleepers: [Sleeper], limits: [Limit], at: Int) -> Speed? {
   require 0 <= at < sleepers.size
-  claim result <= full_speed
-  claim result == full_speed
-    or any limit in limits { is_breached(limit, sleepers, at) and limit.speed == result }
-  claim every limit in limits {
-    if is_breached(limit, sleepers, at) { result <= limit.speed }
+  claim if result is some(lowest) {
+    any limit in limits { is_breached(limit, sleepers, at) and limit.speed == lowest }
   }
 
-  last = limits.last() else return full_speed
-  others = allowed_speed(sleepers, limits[..limits.size - 1], at)
-  if is_breached(last, sleepers, at) { min(others, last.speed) } else { others }
+  claim every limit in limits {
+    if is_breached(limit, sleepers, at) { result is some(lowest) and lowest <= limit.speed }
+  }
+
+  last = limits.last() else return none
+  others = slowest_found(sleepers, limits[..limits.size - 1], at)
+  if is_breached(last, sleepers, at) { slower_of(others, last.speed) } else { others }
 }
 
 pub spec fn is_unrestricted(sleepers: [Sleeper], limits: [Limit], stretch: Stretch) -> Bool {

@@ -3,8 +3,8 @@
 part shift_rules, shift_proofs
 
 import ./limits {
-  Limit, Speed, Trigger, allowed_speed, defects_ignore_clearances, differ_only_in_clearances,
-  full_speed, has_defect, defect_speed,
+  Limit, Speed, Trigger, defect_speed, defects_ignore_clearances, differ_only_in_clearances,
+  has_defect, is_slower, slower_of, slowest_found,
 }
 import ./survey { Depth, Sleeper, Stretch }
 
@@ -177,7 +177,7 @@ fn is_worth_making(stretch: Stretch, sleepers: [Sleeper], due: [Bool]) -> Bool {
 }
 
 fn lowest_speed(stretch: Stretch, sleepers: [Sleeper], limits: [Limit], due: [Bool]) -> Speed? {
-  claim speed_or_full(result) == slowest_due(sleepers, limits, due, stretch.start, stretch.end)
+  claim result == slowest_due(sleepers, limits, due, stretch.start, stretch.end)
 
   var lowest: Speed? = none
   for at in stretch.start..stretch.end {

@@ -4,7 +4,7 @@ part of shift
 
 spec fn is_called_for(order: StandingOrder, sleepers: [Sleeper], limits: [Limit], at: Int) -> Bool {
   0 <= at < sleepers.size
-    and (allowed_speed(sleepers, limits, at) < full_speed
+    and (slowest_found(sleepers, limits, at) is not none
       or any trigger in order.triggers { has_defect(trigger.defect, trigger.size, sleepers, at) })
 }
 
@@ -64,13 +64,13 @@ spec fn slowest_due(
   due: [Bool],
   start: Int,
   end: Int,
-) -> Int {
+) -> Speed? {
   decreases max(end - start, 0)
 
-  if end <= start { return full_speed }
+  if end <= start { return none }
   others = slowest_due(sleepers, limits, due, start, end - 1)
   if is_set(due, end - 1) and end <= sleepers.size {
-    min(others, allowed_speed(sleepers, limits, end - 1))
+    slower_of(others, slowest_found(sleepers, limits, end - 1))
   } else {
     others
   }
@@ -86,7 +86,7 @@ spec fn outranks(
 ) -> Bool {
   speed = slowest_due(sleepers, limits, due, job.start, job.end)
   other_speed = slowest_due(sleepers, limits, due, other.start, other.end)
-  speed < other_speed or (speed == other_speed and job.start < other.start)
+  is_slower(speed, other_speed) or (speed == other_speed and job.start < other.start)
 }
 
 spec fn covered_by(booked: [Stretch]) -> Int { booked.sum(one => size_of(one)) }
@@ -116,15 +116,10 @@ pub spec fn is_right_shift(
 
 // The terms below are for the claims of the module's own steps.
 
-spec fn speed_or_full(speed: Speed?) -> Int {
-  if speed is some(low) { low } else { full_speed }
-}
-
 // What `outranks` comes to, when the speeds have been worked out.
 spec fn is_more_urgent(job: Job, other: Job) -> Bool {
-  speed_or_full(job.speed) < speed_or_full(other.speed)
-    or (speed_or_full(job.speed) == speed_or_full(other.speed)
-      and job.stretch.start < other.stretch.start)
+  is_slower(job.speed, other.speed)
+    or (job.speed == other.speed and job.stretch.start < other.stretch.start)
 }
 
 spec fn are_ranked(jobs: [Job]) -> Bool {
@@ -143,8 +138,7 @@ spec fn are_the_jobs(
 ) -> Bool {
   (every job in jobs {
     is_job(job.stretch, order, sleepers, due)
-      and speed_or_full(job.speed)
-        == slowest_due(sleepers, limits, due, job.stretch.start, job.stretch.end)
+      and job.speed == slowest_due(sleepers, limits, due, job.stretch.start, job.stretch.end)
   })
     and (every j, job in jobs {
       every i in 0..j { jobs[i].stretch.start != job.stretch.start }
