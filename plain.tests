@@ -4,8 +4,9 @@
 import random
 import ./design { Design, Stone }
 import ./limits { Defect, Limit, Trigger }
+import ./rail { Rail, sag_rail }
 import ./samples { all_squeezes }
-import ./settle { Rail, firm_rate, sag_rail, settlement, sink_stone }
+import ./settle { firm_rate, settlement, sink_stone }
 import ./shift { StandingOrder }
 import ./survey { Sleeper, Stretch }
 import ./tamper { Repair, tamp }

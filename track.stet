@@ -1,7 +1,8 @@
 // A length of track, as trains and repairs change it.
 
 import ./design { Design }
-import ./settle { Rail, sag_rail, sink_stone }
+import ./rail { Rail, sag_rail }
+import ./settle { sink_stone }
 import ./survey { GaveWay, Sleeper, have_only_sunk }
 import ./tamper { OffTrack, Repair, are_repaired, tamp }
 import ./wear { Wear }
