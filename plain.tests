@@ -12,10 +12,22 @@ import ./survey { Sleeper, Stretch }
 import ./tamper { Repair, tamp }
 import ./wheels { Train }
 
-pub data PlainTrack { design: Design, sleepers: List<Sleeper>, rail: Rail, owed: List<F64> }
+pub data PlainTrack {
+  design: Design,
+  sleepers: List<Sleeper>,
+  rail: Rail,
+  owed: List<F64>,
+  settled: List<Size>,
+}
 
 pub fn PlainTrack.new(design: Design, survey: [Sleeper]) -> PlainTrack {
-  PlainTrack { design, sleepers: survey, rail: Rail(survey), owed: List.filled(survey.size, 0.0) }
+  PlainTrack {
+    design,
+    sleepers: survey,
+    rail: Rail(survey),
+    owed: List.filled(survey.size, 0.0),
+    settled: List.filled(survey.size, 0),
+  }
 }
 
 // What one train does to one sleeper, if each axle presses the ground down by `squeeze`.
@@ -29,8 +41,8 @@ pub fn PlainTrack.run(edit self, train: Train) {
     @owed[at] += plain_settlement(@design.stone, @sleepers[at], squeeze, train.axles)
   }
 
-  sink_stone(edit @sleepers, edit @owed, edit @rail.settled)
-  sag_rail(@design, @rail, edit @sleepers)
+  sink_stone(edit @sleepers, edit @owed, edit @settled)
+  sag_rail(@design, @rail, @settled, edit @sleepers)
 }
 
 pub fn PlainTrack.repair(edit self, repair: Repair) {

@@ -4,9 +4,9 @@ import ./samples { dipped_track, level_track }
 import ./settle { sink_stone }
 
 fn settled(survey: [Sleeper], take owed: List<F64>, design: Design = Design {}) -> List<Sleeper> {
-  var sleepers = copy survey, rail = Rail(survey)
-  sink_stone(edit sleepers, edit owed, edit rail.settled)
-  sag_rail(design, rail, edit sleepers)
+  var sleepers = copy survey, so_far: List<Size> = List.filled(survey.size, 0)
+  sink_stone(edit sleepers, edit owed, edit so_far)
+  sag_rail(design, Rail(survey), so_far, edit sleepers)
   sleepers
 }
 

@@ -1,4 +1,13 @@
 // A length of track, as trains and repairs change it.
+//
+// Settlement goes from the trains into the profile in four stages:
+// 1. `wear` counts each train, and `gathered` adds up the most that it settles any sleeper.
+// 2. Once that reaches the design's step, or the count is full, `wear.add_up` turns the count into
+//    what each sleeper is `owed`.
+// 3. `sink_stone` takes the whole micrometers from `owed`. It opens the sleeper's gap by that much,
+//    and adds it to `settled`.
+// 4. `sag_rail` lowers the rail into those gaps, as far as its weight takes it.
+// A repair takes stage 2 early, and what's then owed waits for the next stage 3.
 
 import ./design { Design }
 import ./rail { Rail, sag_rail }
@@ -14,11 +23,13 @@ pub type Track {
   rail: Rail,
   // Settlement that's too small to show yet, in micrometers.
   owed: List<F64>,
+  // How far trains have lowered each sleeper's stone since the survey, whatever repairs put back.
+  settled: List<Size>,
   wear: Wear,
   // The most that any sleeper can have settled since the profile last did.
   gathered: F64 = 0.0,
 }
-  claim @rail.unbent.size == @sleepers.size
+  claim @rail.unbent.size == @sleepers.size and @settled.size == @sleepers.size
 
   // Trains wear the track as it is now, and not as it was before it settled or was repaired.
   claim @wear.is_fresh(@sleepers, @design.step)
@@ -31,10 +42,10 @@ spec fn keeps_to_stone(before: Track, after: Track) -> Bool {
     and after.sleepers.size == before.sleepers.size
     and before.sleepers.size == before.rail.unbent.size
     and every at in 0..before.sleepers.size {
-      after.rail.settled[at] - before.rail.settled[at]
+      after.settled[at] - before.settled[at]
           == before.sleepers[at].stone_level() - after.sleepers[at].stone_level()
-        and if before.rail.follows_stone(before.sleepers, at) {
-          after.rail.follows_stone(after.sleepers, at)
+        and if before.rail.follows_stone(before.settled, before.sleepers, at) {
+          after.rail.follows_stone(after.settled, after.sleepers, at)
         }
     }
 }
@@ -44,8 +55,8 @@ export fn Track.new(design: Design, survey: [Sleeper]) -> Track {
   claim result.rail.voids == survey.map(sleeper => sleeper.gap)
   claim every at, sleeper in survey {
     result.rail.unbent[at] == sleeper.height
-      and result.rail.settled[at] == 0
-      and result.rail.follows_stone(survey, at)
+      and result.settled[at] == 0
+      and result.rail.follows_stone(result.settled, survey, at)
   }
 
   Track {
@@ -53,6 +64,7 @@ export fn Track.new(design: Design, survey: [Sleeper]) -> Track {
     sleepers: survey,
     rail: Rail(survey),
     owed: List.filled(survey.size, 0.0),
+    settled: List.filled(survey.size, 0),
     wear: Wear(survey),
   }
 }
@@ -107,10 +119,10 @@ fn Track.settle(edit self) {
   // The stone may give way, so what's owed and the count are only changed once it has sunk.
   var owed = copy @owed
   @wear.add_up(@design.stone, edit owed)
-  sink_stone(edit @sleepers, edit owed, edit @rail.settled)
+  sink_stone(edit @sleepers, edit owed, edit @settled)
   @owed = owed
   @wear.start_count()
-  sag_rail(@design, @rail, edit @sleepers)
+  sag_rail(@design, @rail, @settled, edit @sleepers)
   @wear.notice(@sleepers, @design.step)
   @gathered = 0.0
 }
@@ -140,10 +152,10 @@ export fn Track.repair(edit self, repair: Repair) fails OffTrack {
   }
 
   // A repair somewhere else doesn't let a sleeper sink further than the stone near it.
-  claim @rail.unbent == old @rail.unbent and @rail.settled == old @rail.settled
+  claim @rail.unbent == old @rail.unbent and @settled == old @settled
   claim every at in 0..@sleepers.size {
-    if not repair.stretch.has(at) and (old @rail).follows_stone(old @sleepers, at) {
-      @rail.follows_stone(@sleepers, at)
+    if not repair.stretch.has(at) and (old @rail).follows_stone(old @settled, old @sleepers, at) {
+      @rail.follows_stone(@settled, @sleepers, at)
     }
   }
 
