@@ -224,36 +224,21 @@ test "a profile that's saved and loaded again doesn't sag a second time" {
   for at, sleeper in track.sleepers { expect sleeper == saved[at] }
 }
 
-// The furthest that any of the stone has settled since the survey.
-fn deepest_settlement(survey: [Sleeper], now: [Sleeper]) -> Int {
-  List.filled_by(survey.size, at => survey[at].stone_level() - now[at].stone_level()).max() else 0
-}
-
-test "on any survey, the rail sinks no further than some stone has" (seed: u64) {
-  var rng = random.new(seed)
-  var survey = any_survey(edit rng, rng.below(40))
-  void = any_repair(edit rng, survey.size).stretch
-  for at in void.start..void.end { survey[at].gap = rng.below(20_000) }
-
-  var track = Track(any_design(edit rng), survey)
-  for axles in [0, 1, 2, 100] {
-    track.run(Train { ..freight, axles }, 10)
-    deepest = deepest_settlement(survey, track.sleepers)
-    for at, sleeper in track.sleepers { expect survey[at].height - sleeper.height <= deepest }
-  }
-}
-
 test "until it's repaired, a sleeper sinks no further than stone within 8 of it has" (seed: u64) {
+  // Deep and ragged voids meet trains that settle next to nothing, and even ones meet any train.
+  is_ragged = each(false, true)
   var rng = random.new(seed)
   var survey = any_survey(edit rng, rng.below(80))
   for _ in 0..3 {
     (void, gap) = (any_repair(edit rng, survey.size).stretch, rng.below(8_000))
-    for at in void.start..void.end { survey[at].gap = gap + rng.below(100) }
+    for at in void.start..void.end {
+      survey[at].gap = if is_ragged { rng.below(20_000) } else { gap + rng.below(100) }
+    }
   }
 
   var track = Track(Design { ..any_design(edit rng), step: 50 * rng.below(2) }, survey)
   var settled = List.filled(survey.size, 0), repaired = List<Stretch>()
-  for _ in 0..8 {
+  for few_axles in [0, 0, 1, 1, 2, 2, 100, 100] {
     if rng.chance(0.3) {
       // It's short, so that most of the track is left to be judged.
       var repair = any_repair(edit rng, survey.size)
@@ -263,7 +248,7 @@ test "until it's repaired, a sleeper sinks no further than stone within 8 of it 
     }
 
     before = track.profile()
-    track.run(Train { ..freight, axles: rng.below(300) }, 5)
+    track.run(Train { ..freight, axles: if is_ragged { few_axles } else { rng.below(300) } }, 5)
     for at, now in track.sleepers { settled[at] += before[at].stone_level() - now.stone_level() }
     for at, now in track.sleepers {
       if repaired.any(stretch => stretch.has(at)) { continue }
