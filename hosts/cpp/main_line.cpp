@@ -5,22 +5,18 @@
 #include <chrono>
 #include <iostream>
 
+#include "check.hpp"
 #include "rough_survey.hpp"
+#include "sample_trains.hpp"
 #include "trackbed.hpp"
 
 using namespace trackbed;
-
-static void check(bool holds, const char *problem) {
-  if (!holds) throw std::logic_error(problem);
-}
 
 static Plan busy_plan(int64_t size, int64_t years) {
   Plan plan;
   plan.days = 365 * years;
   plan.report_every = 365;
-  plan.services = {{{40, 17'000, 1'800, 200}, 280},
-                   {{16, 13'000, 1'500, 140}, 280},
-                   {{120, 22'500, 2'000, 90}, 140}};
+  plan.services = {{express, 280}, {commuter, 280}, {freight, 140}};
   plan.limits = {dip_limit(8, 8'000, 120), dip_limit(8, 16'000, 60), hump_limit(8, 10'000, 120),
                  gap_limit(4'000, 120), dip_limit(8, 2'700, 180), dip_limit(8, 2'900, 160)};
   for (int64_t year = 0; year < years; year++) {

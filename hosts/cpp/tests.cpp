@@ -6,6 +6,7 @@
 #include <future>
 #include <optional>
 
+#include "sample_trains.hpp"
 #include "trackbed.hpp"
 
 using namespace trackbed;
@@ -26,9 +27,6 @@ template <class Error, class Call> static std::optional<Error> thrown(Call call)
   }
   return std::nullopt;
 }
-
-static const Train express = {40, 17'000, 1'800, 200};
-static const Train freight = {120, 22'500, 2'000, 90};
 
 static std::vector<Sleeper> level_track(size_t size) {
   return std::vector(size, on_stone(0, 60'000));
@@ -260,7 +258,7 @@ static void a_row_can_be_made_and_taken_apart_without_its_clearance() {
   EXPECT(same_defect.kind == trackbed_Defect_gap && same_size == 3'000 && same_speed == 60);
 }
 
-// forecast.tests has this at the default step. With none, it's too slow unless it's optimized.
+// forecast_voids.tests has this at the default step. With none, it's too slow unless optimized.
 static void a_void_beside_soft_ground_stays_restricted_with_no_step() {
   auto survey = level_track(500);
   for (int at = 90; at < 100; at++) survey[at].stiffness = 25'000;

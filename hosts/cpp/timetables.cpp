@@ -6,14 +6,12 @@
 #include <ctime>
 #include <iostream>
 
+#include "check.hpp"
 #include "rough_survey.hpp"
+#include "sample_trains.hpp"
 #include "trackbed.hpp"
 
 using namespace trackbed;
-
-static void check(bool holds, const char *problem) {
-  if (!holds) throw std::logic_error(problem);
-}
 
 static double seconds_for(const Track &track, const Plan &plan) {
   std::clock_t start = std::clock();
@@ -37,7 +35,7 @@ static void check_times(const Track &track, const Plan &alike, const Plan &diffe
 static void a_year_of_a_hundred_lengths_on_ten_kilometers() {
   const Track track(rough_survey(16'666));
   Plan alike = {365, {}, {}, {dip_limit(8, 8'000, 120)}};
-  alike.services.assign(100, {{120, 22'500, 2'000, 90}, 7});
+  alike.services.assign(100, {freight, 7});
   Plan different = alike;
   for (int i = 0; i < 100; i++) different.services[i].train.axles = 21 + 2 * i;
   check_times(track, alike, different);
@@ -76,7 +74,7 @@ int main() {
   std::vector level(500, on_stone(0, 60'000));
 
   // Light and heavy trains, in a few lengths or hundreds, on firm and loose stone.
-  for (Train train : {Train{0, 13'000, 1'500, 140}, Train{0, 22'500, 2'000, 90}}) {
+  for (Train train : {commuter, freight}) {
     for (int64_t lengths : {25, 99, 699}) {
       for (int64_t step : {0, 50, 500}) {
         for (int64_t interval : {0, 30, 3}) compare_lengths(rough, train, lengths, step, interval);

@@ -137,6 +137,20 @@ inline trackbed_StandingOrderOrNone lend_order(const std::optional<StandingOrder
            order->length, order->margin, order->rest, order->lift_limit, order->chord}};
 }
 
+inline trackbed_Defect dip(int64_t reach) {
+  trackbed_Defect defect{trackbed_Defect_dip, {}};
+  defect.dip = reach;
+  return defect;
+}
+
+inline trackbed_Defect hump(int64_t reach) {
+  trackbed_Defect defect{trackbed_Defect_hump, {}};
+  defect.hump = reach;
+  return defect;
+}
+
+inline trackbed_Defect gap() { return {trackbed_Defect_gap, {}}; }
+
 }  // namespace detail
 
 inline Design ordinary_design() { return trackbed_ordinary_design(); }
@@ -150,30 +164,22 @@ inline Sleeper on_bridge(int64_t height, int64_t stiffness) {
 }
 
 inline Limit dip_limit(int64_t reach, int64_t size, int64_t speed, int64_t clearance = 0) {
-  Limit limit{{trackbed_Defect_dip, {}}, size, speed, clearance};
-  limit.defect.dip = reach;
-  return limit;
+  return {detail::dip(reach), size, speed, clearance};
 }
 
 inline Limit hump_limit(int64_t reach, int64_t size, int64_t speed, int64_t clearance = 0) {
-  Limit limit{{trackbed_Defect_hump, {}}, size, speed, clearance};
-  limit.defect.hump = reach;
-  return limit;
+  return {detail::hump(reach), size, speed, clearance};
 }
 
 inline Limit gap_limit(int64_t size, int64_t speed, int64_t clearance = 0) {
-  return {{trackbed_Defect_gap, {}}, size, speed, clearance};
+  return {detail::gap(), size, speed, clearance};
 }
 
-inline Trigger dip_trigger(int64_t reach, int64_t size) {
-  return {dip_limit(reach, size, 0).defect, size};
-}
+inline Trigger dip_trigger(int64_t reach, int64_t size) { return {detail::dip(reach), size}; }
 
-inline Trigger hump_trigger(int64_t reach, int64_t size) {
-  return {hump_limit(reach, size, 0).defect, size};
-}
+inline Trigger hump_trigger(int64_t reach, int64_t size) { return {detail::hump(reach), size}; }
 
-inline Trigger gap_trigger(int64_t size) { return {gap_limit(size, 0).defect, size}; }
+inline Trigger gap_trigger(int64_t size) { return {detail::gap(), size}; }
 
 inline std::vector<Restriction> find_restrictions(const std::vector<Sleeper> &profile,
                                                   const std::vector<Limit> &limits) {
