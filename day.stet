@@ -57,10 +57,13 @@ fn Progress.work_shift(edit self, day: Size) {
   claim @has_worked_shift(day)
 
   shift = @book_shift(day)
-  make_visits(shift, day, edit @track)
-  mark_visits(shift, day, edit @last_visited)
-  @visits.extend(shift)
-  @lives.grow_to(@visits.size, unmade)
+  if not shift.is_empty() {
+    make_visits(shift, day, edit @track)
+    mark_visits(shift, day, edit @last_visited)
+    @visits.extend(shift)
+    @lives.grow_to(@visits.size, unmade)
+  }
+
   proof shift_is_worked(old self, self, shift, day)
 }
 
