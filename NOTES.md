@@ -31,6 +31,7 @@ These are the ones that neither SPEC.md nor README.md gives.
 
 ### The table
 - A defect of exactly a row's size counts, so a row of size 0 also restricts perfect track.
+- Restrictions come in order along the track, and each is as long as it can be, so two that touch have different speeds.
 - The first and last sleepers measure no dip or hump, since no chord fits there.
 
 ### Plans and lives

@@ -3,9 +3,21 @@ set -eu
 # Builds the library, and runs its callers in C++. It starts in the package's folder.
 
 out=dist/hosts
-sh hosts/cpp/build.sh $out hosts/cpp/tests.cpp hosts/cpp/planner.cpp hosts/cpp/main_line.cpp
+
+# Prints README.md's first block of code in a language.
+first_block() {
+  sed -n '/^```'"$1"'$/,/^```$/ { /^```$/q; /^```/!p; }' README.md
+}
+
+mkdir -p $out
+first_block cpp > $out/example.cpp
+sh hosts/cpp/build.sh $out $out/example.cpp hosts/cpp/tests.cpp hosts/cpp/planner.cpp \
+  hosts/cpp/main_line.cpp
 
 $out/tests
+
+$out/example > $out/example.txt
+first_block text | diff - $out/example.txt
 
 $out/planner > $out/planner.txt
 grep -q "on day 30 lasts" $out/planner.txt
