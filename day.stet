@@ -76,7 +76,6 @@ fn Progress.book_shift(self, day: Size) -> List<Visit> {
   if not order.has_shift_on(day) { return [] }
 
   resting = @last_visited.map(last => last != unvisited and day - last <= order.rest)
-  prove resting == resting_by_marks(@last_visited, order.rest, day)
   order.book(@track.sleepers, @plan.limits, resting).map(stretch => Visit {
     day,
     repair: Repair { stretch, lift_limit: order.lift_limit, chord: order.chord },

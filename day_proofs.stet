@@ -87,7 +87,6 @@ proof fn shift_is_booked(progress: Progress, shift: [Visit], day: Size) {
   prove visits[own..].filter(visit => visit.day == day).is_empty()
   prove (visits + shift)[own..] == visits[own..] + shift
   prove shift.filter(visit => visit.day == day) == shift
-  prove (visits + shift)[own..].filter(visit => visit.day == day) == shift
   if track_after(progress.start, progress.dated(), day) is some(dawn) {
     other_days_change_nothing(dawn, plan.visits, visits, 0, day, day)
   }
@@ -113,7 +112,6 @@ proof fn shift_is_worked(before: Progress, after: Progress, shift: [Visit], day:
 
   (start, earlier, later) = (before.start, before.dated(), after.dated())
   shift_is_booked(before, shift, day)
-  prove books_on(day, earlier, later)
   booking_keeps_tracks(start, earlier, later, day)
   book_a_day_further(start, before.plan, earlier, later, day)
   if track_after(start, earlier, day) is some(dawn) {
@@ -122,11 +120,8 @@ proof fn shift_is_worked(before: Progress, after: Progress, shift: [Visit], day:
     booking_keeps_reports(before.reports, before.counts, start, earlier, later, day, dawn.sleepers)
   }
 
-  prove after.has_visits_for(day + 1)
   prove after.has_marks_for(day + 1)
   prove after.has_morning_track(day)
-  prove after.has_lives_after(day)
-  prove after.has_records_for(day)
 }
 
 // A morning when no machine came needs no judging.

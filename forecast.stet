@@ -126,6 +126,7 @@ export fn forecast(start: Track, plan: Plan) -> Forecast fails Problem {
 
   var progress = Progress(start, plan)
   for day in 0..plan.days {
+    // Each step leads from one stage of the day to the next, and the last leads to the next dawn.
     invariant progress.is_at_dawn(day)
 
     progress.make_dated_visits(day)
